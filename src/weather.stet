@@ -1,0 +1,104 @@
+// The forecast that both sides see, and the weather that's drawn from it.
+import random { Rng }
+import ./ash { Thickness, Year }
+import ./streets { Ghaut, Layout, Row, Street }
+
+pub table Ashfall | feet: Thickness {
+  light           | 1
+  steady          | 2
+  heavy           | 3
+}
+
+// `cut` is the feet that it wears away along its ghaut, and `wash` is the feet elsewhere.
+// `swept` is the percentage of plants that it carries off along the ghaut.
+pub table Rain | cut: Size | wash: Size | swept: Size {
+  dry          | 0         | 0          | 0
+  showers      | 3         | 0          | 0
+  storm        | 8         | 1          | 50
+  hurricane    | 24        | 2          | 100
+}
+
+// The mountain quietens and the rains grow, so that seed which is buried early can hope to wake.
+// Each column has a weight for each case of its type.
+pub table Era | ashfall: [Size; 3] | rain: [Size; 4] {
+  early       | [2, 4, 4]          | [4, 5, 1, 0]
+  middle      | [4, 4, 2]          | [2, 4, 3, 1]
+  late        | [7, 2, 1]          | [1, 2, 3, 4]
+}
+
+pub table era_of(year: Year) -> Era {
+  1..=4 => :early
+  5..=8 => :middle
+  else  => :late
+}
+
+const ticket_count = 10
+
+// Ten tickets in a hat. The odds that are shown and the draw both come from these, so they agree.
+pub type Odds<T> { tickets: List<T> } where tickets.size == ticket_count
+
+pub fn Odds.percent<T: Equal>(self, outcome: T) -> Size {
+  @tickets.count(ticket => ticket == outcome) * (100 / ticket_count)
+}
+
+fn Odds.draw<T: Copy>(self, edit rng: Rng) -> T { @tickets[rng.below(ticket_count)] }
+
+fn weighted<T: Copy>(outcomes: [T], weights: [Size], edit rng: Rng) -> T {
+  at = rng.weighted(weights.map(weight => F64(weight))) else panic("some weight is above 0")
+  outcomes[at]
+}
+
+// One outcome gets four tickets to begin with, so that a forecast leans some way.
+fn leaning<T: Copy>(outcomes: [T], weights: [Size], edit rng: Rng) -> Odds<T> {
+  var tickets = List.filled(4, weighted(outcomes, weights, edit rng))
+  while tickets.size < ticket_count { tickets.push(weighted(outcomes, weights, edit rng)) }
+  Odds { tickets }
+}
+
+pub data Forecast { ashfall: Odds<Ashfall>, wind: Odds<Row>, rain: Odds<Rain>, ghaut: Odds<Ghaut> }
+
+// The wind blows toward a row, and the rain runs down one ghaut.
+pub data Weather { ashfall: Ashfall, wind: Row, rain: Rain, ghaut: Ghaut }
+
+fn forecast_for(year: Year, take ghaut: Odds<Ghaut>, edit rng: Rng) -> Forecast {
+  era = era_of(year)
+  ashfall = leaning(Ashfall.all, era.ashfall, edit rng)
+  wind = leaning(Row.all, [1, 1, 1], edit rng)
+  rain = leaning(Rain.all, era.rain, edit rng)
+  Forecast { ashfall, wind, rain, ghaut }
+}
+
+pub fn Forecast.first(edit rng: Rng) -> Forecast {
+  ghaut = leaning(Ghaut.all, [1, 1, 1], edit rng)
+  forecast_for(1, ghaut, edit rng)
+}
+
+// The water's habits change by one ticket a year at most, so today's odds hint at later years'.
+pub fn Forecast.next(self, year: Year, edit rng: Rng) -> Forecast {
+  var tickets = @ghaut.tickets
+  at = rng.below(ticket_count)
+  tickets[at] = weighted(Ghaut.all, [1, 1, 1], edit rng)
+  forecast_for(year, Odds { tickets }, edit rng)
+}
+
+pub fn Forecast.draw(self, edit rng: Rng) -> Weather {
+  // Nothing comes that the forecast ruled out.
+  claim @ashfall.percent(result.ashfall) > 0 and @wind.percent(result.wind) > 0
+  claim @rain.percent(result.rain) > 0 and @ghaut.percent(result.ghaut) > 0
+
+  ashfall = @ashfall.draw(edit rng)
+  wind = @wind.draw(edit rng)
+  rain = @rain.draw(edit rng)
+  ghaut = @ghaut.draw(edit rng)
+  Weather { ashfall, wind, rain, ghaut }
+}
+
+// The chance, as a percentage, that any rain will run through this street.
+pub fn Forecast.water_percent(self, layout: Layout, street: Street) -> Size {
+  Ghaut.all.filter(ghaut => layout.course(ghaut).has(street)).sum(ghaut => @ghaut.percent(ghaut))
+}
+
+// Ash lies a foot deeper where the wind blows it.
+pub fn Weather.ash_on(self, street: Street) -> Thickness {
+  @ashfall.feet + if street.row == @wind { 1 } else { 0 }
+}
