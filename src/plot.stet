@@ -1,0 +1,104 @@
+// What grows on one street and lies under it, and what ash and rain do to that.
+import ./ash { Ash, Layer, Year }
+import ./sides { Side, Tally }
+import ./streets { Row }
+
+// How many plants fit at street level.
+pub const room = 12
+
+// Each foot of fresh ash smothers this percentage of the plants at street level.
+pub const smothered_per_foot = 20
+
+// A perch counts as this many plants, and neither ashfall nor rain harms them.
+pub table Perch | plants: Size {
+  balconies     | 2
+  roofs         | 4
+}
+
+pub data Plot {
+  ash: Ash = Ash(),
+  plants: Tally = Tally {},  // at street level
+  balconies: Side? = none,
+  roofs: Side? = none,
+}
+
+pub fn Plot.holder_of(self, perch: Perch) -> Side? {
+  match perch {
+    :balconies => @balconies
+    :roofs => @roofs
+  }
+}
+
+// Each side's plants, counting those on its perches.
+pub fn Plot.cover(self) -> Tally {
+  Tally.by(side => {
+    @plants.of(side)
+      + (if @balconies == side { Perch.balconies.plants } else { 0 })
+      + (if @roofs == side { Perch.roofs.plants } else { 0 })
+  })
+}
+
+// The side that covers the street, if either does.
+pub fn Plot.holder(self) -> Side? { @cover().leader() }
+
+pub fn Plot.grow(edit self, plants: Tally) { @plants = @plants.plus(plants) }
+
+fn survivors(plants: Tally, percent_lost: Size) -> Tally {
+  require percent_lost <= 100
+
+  Tally.by(side => plants.of(side) * (100 - percent_lost) / 100)
+}
+
+pub fn Plot.take_ash(edit self, layer: Layer) {
+  @plants = survivors(@plants, min(layer.feet * smothered_per_foot, 100))
+  @ash.seal(layer)
+}
+
+// Returns the layers that the rain opened, oldest first.
+pub fn Plot.take_rain(edit self, feet: Size, percent_swept: Size) -> List<Layer> {
+  @plants = survivors(@plants, percent_swept)
+  @ash.wear(feet)
+}
+
+// Ash mellows into good soil, so a seed gives one more plant for each year that it has slept.
+pub fn plants_woken(layer: Layer, year: Year) -> Tally {
+  require layer.year <= year
+
+  Tally.by(side => layer.seed.of(side) * (1 + year - layer.year))
+}
+
+// Thins both sides in proportion, until they fit.
+pub fn thinned(plants: Tally) -> Tally {
+  claim result.total() <= room
+  claim if plants.total() <= room { result == plants }
+
+  // Crowding never costs a side its lead.
+  claim result.leader() == plants.leader()
+
+  total = plants.total()
+  if total <= room { return plants }
+  Tally.by(side => plants.of(side) * room / total)
+}
+
+pub fn perch_in_reach(row: Row, depth: Size) -> Perch? {
+  if depth >= row.roofs { :roofs } else if depth >= row.balconies { :balconies } else { none }
+}
+
+// Ends the year: the side that covers the street climbs to the perch that's within reach.
+// Returns that perch if it changed hands. One that's out of reach stays with whoever has it.
+pub fn Plot.settle(edit self, row: Row) -> Perch? {
+  claim @ash.layers == old @ash.layers
+
+  @plants = thinned(@plants)
+  perch = try perch_in_reach(row, @ash.depth())
+  if perch is :roofs { @balconies = none }  // The ash has risen over them.
+
+  holder = try @holder()
+  if @holder_of(perch) == holder { return none }
+  match perch {
+    :balconies => @balconies = holder
+    :roofs => @roofs = holder
+  }
+
+  perch
+}
