@@ -21,6 +21,8 @@ pub table Street | letter: Str | title: Str        | row: Row | column: Size {
   indigo         | "I"         | "Indigo Wharf"    | :lower   | 2
 }
 
+pub const street_count = 9
+
 pub table home(side: Side) -> Street {
   :flowers => :drummers
   :creeper => :fiddlers

@@ -1,3 +1,4 @@
+expect Street.all.size == street_count
 expect Layout.funnel.course(:right) == [:cistern, :fiddlers, :harbour]
 expect Street.almond.distance(:indigo) == 4
 

@@ -1,0 +1,117 @@
+// The whole hill, and the rules of one year. No rule here asks which side it's dealing with.
+import ./ash { Layer, Year, feet_of, is_worn_from }
+import ./plan { Plan, Plans, blown_to, plants_per_bloom }
+import ./plot { Perch, Plot, plants_woken }
+import ./sides { Side, Tally }
+import ./streets { Layout, Street, home, street_count }
+import ./weather { Weather }
+
+const starting_plants = 6
+
+// The seed that a side gets each year, before one more for each street that it covers.
+pub const base_seed = 8
+
+pub type Town { pub readonly layout: Layout, pub readonly plots: [Plot; street_count] }
+
+pub fn Town.new(layout: Layout) -> Town {
+  var plots = [Plot {}; street_count]
+  for street in Street.all {
+    plots[Int(street)].grow(Tally.by(side => if home(side) == street {
+      starting_plants
+    } else {
+      0
+    }))
+  }
+
+  Town { layout, plots }
+}
+
+pub fn Town.plot(self, street: Street) -> read Plot { @plots[Int(street)] }
+
+// How many streets each side covers.
+pub fn Town.score(self) -> Tally {
+  Tally.by(side => @plots.count(plot => plot.holder() == side))
+}
+
+pub fn Town.seed(self, side: Side) -> Size { base_seed + @score().of(side) }
+
+pub fn Town.grows(self, side: Side, street: Street) -> Bool { @plot(street).cover().of(side) > 0 }
+
+pub type Refusal = wrong_total(sown: Size, held: Size) | no_foothold(Street)
+
+// A side has to use all of its seed, and can only bloom or bury in a street where it grows.
+pub fn Town.refusal(self, side: Side, plan: Plan) -> Refusal? {
+  claim (result is none)
+    == (plan.total() == @seed(side) and every street in Street.all {
+      if plan.sows(street) { @grows(side, street) }
+    })
+
+  if Street.all.first_where(street => plan.sows(street) and not @grows(side, street))
+      is some(bare) {
+    return :no_foothold(bare)
+  }
+
+  if plan.total() != @seed(side) { return :wrong_total(plan.total(), @seed(side)) }
+  none
+}
+
+// A layer that the rain opened, and the plants that came of its seed.
+pub data Waking { street: Street, layer: Layer, plants: Tally }
+pub data Climb { street: Street, perch: Perch }
+pub data Events { wakings: List<Waking>, climbs: List<Climb> }
+
+fn fresh_layer(street: Street, year: Year, plans: Plans, weather: Weather) -> Layer {
+  seed = Tally {
+    flowers: plans.flowers.bury[Int(street)],
+    creeper: plans.creeper.bury[Int(street)],
+  }
+
+  Layer { year, feet: weather.ash_on(street), seed }
+}
+
+// Blooms open, ash falls, the wind drops its seed on the ash, and then it rains.
+// Returns the layers that the rain opened.
+fn weather_street(
+  edit plot: Plot,
+  street: Street,
+  layout: Layout,
+  year: Year,
+  plans: Plans,
+  weather: Weather,
+) -> List<Layer> {
+  plot.grow(Tally.by(side => plans.of(side).bloom[Int(street)] * plants_per_bloom))
+  plot.take_ash(fresh_layer(street, year, plans, weather))
+  if street.row == weather.wind {
+    plot.grow(Tally.by(side => blown_to(street.column, plans.of(side).wind)))
+  }
+
+  if layout.course(weather.ghaut).has(street) {
+    plot.take_rain(weather.rain.cut, weather.rain.swept)
+  } else {
+    plot.take_rain(weather.rain.wash, 0)
+  }
+}
+
+pub fn Town.pass_year(edit self, year: Year, plans: Plans, weather: Weather) -> Events {
+  require Side.all.all(side => @refusal(side, plans.of(side)) is none)
+
+  var wakings = List<Waking>()
+  for street in Street.all {
+    for layer in weather_street(edit @plots[Int(street)], street, @layout, year, plans, weather) {
+      if layer.seed.total() > 0 {
+        wakings.push(Waking { street, layer, plants: plants_woken(layer, year) })
+      }
+    }
+  }
+
+  for waking in wakings { @plots[Int(waking.street)].grow(waking.plants) }
+
+  var climbs = List<Climb>()
+  for street in Street.all {
+    if @plots[Int(street)].settle(street.row) is some(perch) {
+      climbs.push(Climb { street, perch })
+    }
+  }
+
+  Events { wakings, climbs }
+}
