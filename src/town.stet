@@ -1,7 +1,7 @@
 // The whole hill, and the rules of one year. No rule here asks which side it's dealing with.
 import ./ash { Layer, Year, feet_of, is_worn_from }
 import ./plan { Plan, Plans, blown_to, plants_per_bloom }
-import ./plot { Perch, Plot, plants_woken }
+import ./plot { Perch, Plot, plants_woken, room }
 import ./sides { Side, Tally }
 import ./streets { Layout, Street, home, street_count }
 import ./weather { Weather }
@@ -92,6 +92,45 @@ fn weather_street(
   }
 }
 
+// Woken plants fill their own street, and the rest spill outward, filling the nearest streets
+// first. Those that can't be shared out evenly, or that the hill has no room for, stay where they
+// woke.
+fn spill(source: Street, plants: Size) -> [Size; street_count] {
+  var shares: [Size; street_count] = [0; street_count], left = plants
+  for distance in 0..street_count {
+    ring = Street.all.filter(street => street.distance(source) == distance)
+    if ring.is_empty() { break }
+
+    share = min(left / ring.size, room)
+    for street in ring { shares[Int(street)] = share }
+    left -= share * ring.size
+    if share < room { break }
+  }
+
+  shares[Int(source)] += left
+  shares
+}
+
+// The plants that each street gains from all that woke on the hill.
+fn seedlings(wakings: [Waking]) -> [Tally; street_count] {
+  var arrivals = [Tally {}; street_count]
+  for source in Street.all {
+    woken = woken_in(wakings, source)
+    flowers = spill(source, woken.flowers)
+    creeper = spill(source, woken.creeper)
+    for at, edit arrival in arrivals {
+      arrival = arrival.plus(Tally { flowers: flowers[at], creeper: creeper[at] })
+    }
+  }
+
+  arrivals
+}
+
+pub fn woken_in(wakings: [Waking], street: Street) -> Tally {
+  here = wakings.filter(waking => waking.street == street)
+  Tally.by(side => here.sum(waking => waking.plants.of(side)))
+}
+
 pub fn Town.pass_year(edit self, year: Year, plans: Plans, weather: Weather) -> Events {
   require Side.all.all(side => @refusal(side, plans.of(side)) is none)
 
@@ -104,10 +143,10 @@ pub fn Town.pass_year(edit self, year: Year, plans: Plans, weather: Weather) -> 
     }
   }
 
-  for waking in wakings { @plots[Int(waking.street)].grow(waking.plants) }
-
+  arrivals = seedlings(wakings)
   var climbs = List<Climb>()
   for street in Street.all {
+    @plots[Int(street)].grow(arrivals[Int(street)])
     if @plots[Int(street)].settle(street.row) is some(perch) {
       climbs.push(Climb { street, perch })
     }

@@ -1,3 +1,4 @@
+import ./streets { Ghaut }
 import ./weather { Rain }
 
 // Buries so much at home, and blooms the rest there.
@@ -61,4 +62,123 @@ test "each side climbs when the ash is high enough" {
     Climb { street: :drummers, perch: :balconies },
     Climb { street: :fiddlers, perch: :balconies },
   ]
+}
+
+expect spill(:drummers, 12) == [0, 0, 0, 12, 0, 0, 0, 0, 0]
+expect spill(:drummers, 26) == [4, 0, 0, 14, 4, 0, 4, 0, 0]
+expect spill(:drummers, 54) == [12, 2, 0, 12, 12, 2, 12, 2, 0]
+expect spill(:exchange, 200) == [12, 12, 12, 12, 104, 12, 12, 12, 12]
+
+test "a spill neither makes nor loses plants" {
+  plants = each(0..130)
+  expect spill(each(Street.all), plants).sum() == plants
+}
+
+test "one storm opens a hoard that's nine years old, and turns the whole hill yellow" {
+  var town = Town(:straight)
+  for year in 1..=9 {
+    _ = town.pass_at_home(year, :dry, buried: if year <= 2 { 7 } else { 0 })
+  }
+
+  expect town.score().flowers == 1
+
+  events = town.pass_at_home(10, :hurricane)
+  expect events.wakings.map(waking => waking.plants.flowers) == [70, 63]
+
+  // Flowers reach every street, though the creeper crowds them in the one where it put all its
+  // seed.
+  expect town.flowers() == [12, 12, 12, 12, 12, 4, 12, 12, 12]
+  expect town.score() == Tally { flowers: 8, creeper: 1 }
+}
+
+// Where one seed goes. If the side doesn't grow in that street, the seed rides the wind.
+type Choice = bloom(Street) | bury(Street)
+data Season { flowers: [Choice; 5], creeper: [Choice; 5], weather: Weather }
+
+fn plan_from(choices: [Choice], town: Town, side: Side) -> Plan {
+  var plan = Plan {}
+  for seed in 0..town.seed(side) {
+    match choices[seed % choices.size] {
+      :bloom(street) if town.grows(side, street) => plan.bloom[Int(street)] += 1
+      :bury(street) if town.grows(side, street) => plan.bury[Int(street)] += 1
+      else => plan.wind += 1
+    }
+  }
+
+  plan
+}
+
+fn Season.plans(self, town: Town) -> Plans {
+  Plans {
+    flowers: plan_from(@flowers, town, :flowers),
+    creeper: plan_from(@creeper, town, :creeper),
+  }
+}
+
+fn across(street: Street) -> Street { street.row.streets()[2 - street.column] }
+
+fn Plan.mirrored(self) -> Plan {
+  var plan = Plan { wind: @wind }
+  for street in Street.all {
+    plan.bloom[Int(across(street))] = @bloom[Int(street)]
+    plan.bury[Int(across(street))] = @bury[Int(street)]
+  }
+
+  plan
+}
+
+fn swapped(tally: Tally) -> Tally { Tally { flowers: tally.creeper, creeper: tally.flowers } }
+
+test "if the sides trade moves in a mirror, they trade fortunes" (
+  layout: Layout,
+  seasons: [Season; 12],
+) {
+  var town = Town(layout), mirror = Town(layout)
+  for index, season in seasons {
+    plans = season.plans(town)
+    _ = town.pass_year(index + 1, plans, season.weather)
+    _ = mirror.pass_year(
+      index + 1,
+      Plans { flowers: plans.creeper.mirrored(), creeper: plans.flowers.mirrored() },
+      Weather { ..season.weather, ghaut: Ghaut.all[2 - Int(season.weather.ghaut)] },
+    )
+
+    for street in Street.all {
+      here = town.plot(street)
+      there = mirror.plot(across(street))
+      expect there.plants == swapped(here.plants)
+      expect there.balconies == here.balconies.map(side => side.rival())
+      expect there.roofs == here.roofs.map(side => side.rival())
+      expect there.ash.layers
+        == here.ash.layers.map(layer => Layer { ..layer, seed: swapped(layer.seed) })
+    }
+  }
+}
+
+test "each hoard is still where it was left, or woke there just once" (
+  layout: Layout,
+  seasons: [Season; 12],
+) {
+  var town = Town(layout)
+  var buried = List<(Street, Int, Tally)>()
+  var found = List<(Street, Int, Tally)>()
+  for index, season in seasons {
+    plans = season.plans(town)
+    for street in Street.all {
+      seed = Tally.by(side => plans.of(side).bury[Int(street)])
+      if seed.total() > 0 { buried.push((street, index + 1, seed)) }
+    }
+
+    for waking in town.pass_year(index + 1, plans, season.weather).wakings {
+      found.push((waking.street, waking.layer.year, waking.layer.seed))
+    }
+  }
+
+  for street in Street.all {
+    for layer in town.plot(street).ash.layers {
+      if layer.seed.total() > 0 { found.push((street, layer.year, layer.seed)) }
+    }
+  }
+
+  expect found.sorted_by(((street, year, _)) => (year, Int(street))) == buried
 }
