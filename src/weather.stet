@@ -75,7 +75,7 @@ pub fn Forecast.first(edit rng: Rng) -> Forecast {
 
 // The water's habits change by one ticket a year at most, so today's odds hint at later years'.
 pub fn Forecast.next(self, year: Year, edit rng: Rng) -> Forecast {
-  var tickets = @ghaut.tickets
+  var tickets = copy @ghaut.tickets
   at = rng.below(ticket_count)
   tickets[at] = weighted(Ghaut.all, [1, 1, 1], edit rng)
   forecast_for(year, Odds { tickets }, edit rng)

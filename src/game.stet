@@ -1,0 +1,72 @@
+// Twelve years of play: the calendar, the dice and the creeper's turn.
+import random { Rng }
+import ./ash { Year, last_year }
+import ./creeper { Temperament }
+import ./plan { Plan, Plans }
+import ./sides { Side }
+import ./streets { Layout }
+import ./town { Events, Town }
+import ./weather { Forecast, Weather }
+
+pub type Game {
+  pub readonly town: Town,
+  pub readonly temperament: Temperament,
+  pub readonly years_played: Size = 0,
+  pub readonly forecast: Forecast,
+  rng: Rng,
+} where years_played <= last_year
+
+// The same number always gives the same hill and the same weather, however it's played.
+pub fn Game.new(number: u32, temperament: Temperament? = none) -> Game {
+  claim result.years_played == 0
+
+  var rng = random.new(number)
+  layout = Layout.all[rng.below(Layout.all.size)]
+  drawn = Temperament.all[rng.below(Temperament.all.size)]
+  forecast = Forecast.first(edit rng)
+  Game { town: Town(layout), temperament: temperament else drawn, forecast, rng }
+}
+
+pub fn Game.is_over(self) -> Bool {
+  claim result == (@years_played == 12)
+
+  @years_played == last_year
+}
+
+// The year that's about to be played.
+pub fn Game.year(self) -> Year {
+  require not @is_over()
+
+  @years_played + 1
+}
+
+// Returns the side that covers more streets, or none for a draw.
+pub fn Game.winner(self) -> Side? {
+  require @is_over()
+
+  @town.score().leader()
+}
+
+// All that happened in one year.
+pub data Report { year: Year, plans: Plans, weather: Weather, events: Events }
+
+// Plays one year, or fails with the reason that the flowers' plan is against the rules.
+pub fn Game.play(edit self, flowers: Plan) -> Report {
+  require not @is_over()
+  claim fails == (old @town.refusal(:flowers, flowers) is not none)
+  claim if fails { identical(self, old self) } else { @years_played == old @years_played + 1 }
+
+  if @town.refusal(:flowers, flowers) is some(refusal) { fail refusal }
+
+  year = @year()
+  plans = Plans {
+    flowers,
+    creeper: creeper.choose_plan(@temperament, :creeper, @town, year, @forecast),
+  }
+
+  weather = @forecast.draw(edit @rng)
+  events = @town.pass_year(year, plans, weather)
+  @years_played = year
+  if year < last_year { @forecast = @forecast.next(year + 1, edit @rng) }
+  Report { year, plans, weather, events }
+}
