@@ -1,3 +1,5 @@
+import ./sowing { add_blooms, add_hoard }
+
 fn Game.plan_as(self, style: Temperament) -> Plan {
   creeper.choose_plan(style, :flowers, @town, @year(), @forecast)
 }
@@ -20,7 +22,7 @@ test "a game lasts twelve years, and the creeper never breaks a rule" (
 
 test "a refused plan changes nothing" (number: u32) {
   var game = Game(number), untouched = Game(number)
-  expect game.play(Plan { wind: 1 }) fails :wrong_total(1, 9)
+  expect game.play(Plan { wind: 1 }) fails :wrong_total(1, 10)
   expect game.play(game.all_wind()) == untouched.play(untouched.all_wind())
 }
 
@@ -43,4 +45,33 @@ test "the weather doesn't depend on how either side plays" (number: u32, style: 
     expect game.forecast == other.forecast
     expect game.play(game.plan_as(style)).weather == other.play(other.all_wind()).weather
   }
+}
+
+// Counts the wins in 200 games, for a player who buries a percentage of the seed until some year,
+// and gives a percentage of the rest to the wind.
+fn wins(rival: Temperament, bury: Size, until: Year, wind: Size) -> Int {
+  List
+    .filled_by(200, number => {
+      var game = Game(u32(number), rival)
+      while not game.is_over() {
+        seed = game.town.seed(:flowers)
+        buried = if game.year() <= until { seed * bury / 100 } else { 0 }
+        var plan = Plan { wind: (seed - buried) * wind / 100 }
+        add_hoard(edit plan, buried, game.town, :flowers, game.forecast)
+        add_blooms(edit plan, seed - plan.total(), game.town, :flowers, game.forecast)
+        _ = game.play(plan)
+      }
+
+      game.winner()
+    })
+    .count(winner => winner == :flowers)
+}
+
+// A fixed mix is much how the creeper plays, so it should win about half of its games.
+test "a mix of all three ways gives the creeper a fair fight, and no one way does" {
+  rival = each(Temperament.all)
+  expect 80 < wins(rival, bury: 35, until: 4, wind: 25) < 160
+  expect wins(rival, bury: 0, until: 12, wind: 0) < 80
+  expect wins(rival, bury: 0, until: 12, wind: 100) < 80
+  expect wins(rival, bury: 100, until: 12, wind: 0) < 80
 }

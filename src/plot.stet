@@ -6,8 +6,10 @@ import ./streets { Row }
 // How many plants fit at street level.
 pub const room = 12
 
+pub const plants_per_year_slept = 2
+
 // Each foot of fresh ash smothers this percentage of the plants at street level.
-pub const smothered_per_foot = 20
+pub const smothered_per_foot = 15
 
 // A perch counts as this many plants, and neither ashfall nor rain harms them.
 pub table Perch | plants: Size {
@@ -60,11 +62,11 @@ pub fn Plot.take_rain(edit self, feet: Size, percent_swept: Size) -> List<Layer>
   @ash.wear(feet)
 }
 
-// Ash mellows into good soil, so a seed gives one more plant for each year that it has slept.
+// Ash mellows into good soil, so a seed gives one plant, and more for each year that it has slept.
 pub fn plants_woken(layer: Layer, year: Year) -> Tally {
   require layer.year <= year
 
-  Tally.by(side => layer.seed.of(side) * (1 + year - layer.year))
+  Tally.by(side => layer.seed.of(side) * (1 + plants_per_year_slept * (year - layer.year)))
 }
 
 // Thins both sides in proportion, until they fit.

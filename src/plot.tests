@@ -10,12 +10,12 @@ fn plot_under(feet: Size, plants: Tally) -> Plot {
 expect thinned(Tally { flowers: 13, creeper: 12 }) == Tally { flowers: 6, creeper: 5 }
 
 expect plants_woken(Layer { year: 2, feet: 1, seed: Tally { flowers: 5, creeper: 1 } }, 11)
-  == Tally { flowers: 50, creeper: 10 }
+  == Tally { flowers: 95, creeper: 19 }
 
 test "ash and floods take a share of the street's plants, and spare the perches" {
   var plot = Plot { plants: Tally { flowers: 10, creeper: 5 }, balconies: :creeper }
   plot.take_ash(fall(2))
-  expect plot.plants == Tally { flowers: 6, creeper: 3 }
+  expect plot.plants == Tally { flowers: 7, creeper: 3 }
   _ = plot.take_rain(8, 50)
   expect plot.plants == Tally { flowers: 3, creeper: 1 }
   expect plot.holder() is none

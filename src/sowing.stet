@@ -1,36 +1,74 @@
 // Rules of thumb for where seed does most good. The creeper goes by them, and so does a player who
-// names no street.
-import ./sides { Side }
+// names no street. Where streets are equally good, the one nearest home comes first.
 import ./plan { Plan, plants_per_bloom }
-import ./streets { Street }
+import ./plot { smothered_per_foot }
+import ./sides { Side }
+import ./streets { Street, home }
 import ./town { Town }
-import ./weather { Forecast }
+import ./weather { Ashfall, Forecast, Rain }
 
-// A lead of this many plants is likely to outlast a year's ash and the other side's sowing.
-const safe_lead = 6
-
-fn footholds(town: Town, side: Side) -> List<Street> {
-  Street.all.filter(street => town.grows(side, street))
+fn within_reach(town: Town, side: Side) -> List<Street> {
+  Street.all
+    .filter(street => town.reaches(side, street))
+    .sorted_by(street => street.distance(home(side)))
 }
 
-// Adds blooms a seed at a time, each to the closest contest. Streets that are safe come last.
-// If the side grows nowhere, the seed rides the wind.
-pub fn add_blooms(edit plan: Plan, seeds: Size, town: Town, side: Side) {
-  streets = footholds(town, side)
-  for _ in 0..seeds {
-    neediest = streets.min_by(street => {
-      cover = town.plot(street).cover()
-      lead = cover.of(side) + plan.bloom[Int(street)] * plants_per_bloom - cover.of(side.rival())
-      (lead >= safe_lead, lead.abs())
-    })
+// The share of a street's plants that can expect to outlive this year's ash and rain. It's above 0,
+// because even a street that's sure to be flooded has to have a price.
+fn survival(town: Town, street: Street, forecast: Forecast) -> F64 {
+  feet = Ashfall.all.sum(fall => fall.feet * forecast.ashfall.percent(fall))
+    + forecast.wind.percent(street.row)
+  swept = Rain.all.sum(rain => rain.swept * forecast.rain.percent(rain))
+    * forecast.water_percent(town.layout, street)
+  max((1.0 - F64(feet * smothered_per_foot) / 1e4) * (1.0 - F64(swept) / 1e6), 0.05)
+}
 
-    if neediest is some(street) { plan.bloom[Int(street)] += 1 } else { plan.wind += 1 }
+// About how many seeds have to bloom for the side to cover the street, if its rival spreads half
+// of its own seed evenly.
+fn price(town: Town, side: Side, street: Street, forecast: Forecast) -> Size {
+  rival = side.rival()
+  plot = town.plot(street)
+  rival_seeds = if town.reaches(rival, street) {
+    F64(town.seed(rival)) / 2.0 / F64(within_reach(town, rival).size)
+  } else {
+    0.0
   }
+
+  lasting = survival(town, street, forecast)
+  behind_on_street = F64(plot.plants.of(rival) - plot.plants.of(side))
+  behind_on_perches = F64(plot.cover().of(rival) - plot.cover().of(side)) - behind_on_street
+  plants = behind_on_street + (behind_on_perches + 1.0) / lasting
+  seeds = (plants / F64(plants_per_bloom) + rival_seeds).ceil()
+  max(seeds.to_int() else panic("a price is finite"), 0)
 }
 
-// Buries the seed in the street where water is likeliest. If the side grows nowhere, it rides the
-// wind.
+// Pays for the cheapest streets first, and shares what's left among those.
+// If no street is within reach, the seed rides the wind.
+pub fn add_blooms(edit plan: Plan, seeds: Size, town: Town, side: Side, forecast: Forecast) {
+  offers = within_reach(town, side)
+    .map(street => (street, price(town, side, street, forecast)))
+    .sorted_by(((_, cost)) => cost)
+  if offers.is_empty() {
+    plan.wind += seeds
+    return
+  }
+
+  var left = seeds, bought = 0
+  for (street, cost) in offers {
+    if cost > left { break }
+    plan.bloom[Int(street)] += cost
+    left -= cost
+    bought += 1
+  }
+
+  // The dearest of them are the most contested, so they're topped up first.
+  chosen = offers.first_items(max(bought, 1)).reversed()
+  for extra in 0..left { plan.bloom[Int(chosen[extra % chosen.size].0)] += 1 }
+}
+
+// Buries the seed in the street where water is likeliest.
+// If no street is within reach, the seed rides the wind.
 pub fn add_hoard(edit plan: Plan, seeds: Size, town: Town, side: Side, forecast: Forecast) {
-  wettest = footholds(town, side).max_by(street => forecast.water_percent(town.layout, street))
+  wettest = within_reach(town, side).min_by(street => -forecast.water_percent(town.layout, street))
   if wettest is some(street) { plan.bury[Int(street)] += seeds } else { plan.wind += seeds }
 }

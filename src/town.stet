@@ -1,6 +1,6 @@
 // The whole hill, and the rules of one year. No rule here asks which side it's dealing with.
 import ./ash { Layer, Year, feet_of, is_worn_from }
-import ./plan { Plan, Plans, blown_to, plants_per_bloom }
+import ./plan { Plan, Plans, blown_to, plants_per_bloom, plants_per_wind }
 import ./plot { Perch, Plot, plants_woken, room }
 import ./sides { Side, Tally }
 import ./streets { Layout, Street, home, street_count }
@@ -9,7 +9,7 @@ import ./weather { Weather }
 const starting_plants = 6
 
 // The seed that a side gets each year, before one more for each street that it covers.
-pub const base_seed = 8
+pub const base_seed = 9
 
 pub type Town { pub readonly layout: Layout, pub readonly plots: [Plot; street_count] }
 
@@ -35,20 +35,25 @@ pub fn Town.score(self) -> Tally {
 
 pub fn Town.seed(self, side: Side) -> Size { base_seed + @score().of(side) }
 
-pub fn Town.grows(self, side: Side, street: Street) -> Bool { @plot(street).cover().of(side) > 0 }
+fn Town.grows(self, side: Side, street: Street) -> Bool { @plot(street).cover().of(side) > 0 }
 
-pub type Refusal = wrong_total(sown: Size, held: Size) | no_foothold(Street)
+// A side can bloom or bury in a street where it grows, or in one that's a step away.
+pub fn Town.reaches(self, side: Side, street: Street) -> Bool {
+  Street.all.any(near => near.distance(street) <= 1 and @grows(side, near))
+}
 
-// A side has to use all of its seed, and can only bloom or bury in a street where it grows.
+pub type Refusal = wrong_total(sown: Size, held: Size) | out_of_reach(Street)
+
+// A side has to use all of its seed, and can only bloom or bury within its reach.
 pub fn Town.refusal(self, side: Side, plan: Plan) -> Refusal? {
   claim (result is none)
     == (plan.total() == @seed(side) and every street in Street.all {
-      if plan.sows(street) { @grows(side, street) }
+      if plan.sows(street) { @reaches(side, street) }
     })
 
-  if Street.all.first_where(street => plan.sows(street) and not @grows(side, street))
+  if Street.all.first_where(street => plan.sows(street) and not @reaches(side, street))
       is some(bare) {
-    return :no_foothold(bare)
+    return :out_of_reach(bare)
   }
 
   if plan.total() != @seed(side) { return :wrong_total(plan.total(), @seed(side)) }
@@ -82,7 +87,7 @@ fn weather_street(
   plot.grow(Tally.by(side => plans.of(side).bloom[Int(street)] * plants_per_bloom))
   plot.take_ash(fresh_layer(street, year, plans, weather))
   if street.row == weather.wind {
-    plot.grow(Tally.by(side => blown_to(street.column, plans.of(side).wind)))
+    plot.grow(Tally.by(side => blown_to(street.column, plans.of(side).wind * plants_per_wind)))
   }
 
   if layout.course(weather.ghaut).has(street) {

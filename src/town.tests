@@ -26,21 +26,23 @@ fn Town.pass_at_home(
 
 fn Town.flowers(self) -> List<Size> { @plots.map(plot => plot.plants.flowers) }
 
-test "a plan has to use all the seed, in streets where its side grows" {
+test "a plan has to use all the seed, in streets within its side's reach" {
   town = Town(:straight)
   side = each(Side.all)
   expect town.refusal(side, home_plan(town, side, 2, 3)) is none
-  expect town.refusal(side, Plan { wind: 8 }) == :wrong_total(8, 9)
-  expect town.refusal(side, Plan { wind: 10 }) == :wrong_total(10, 9)
-  expect town.refusal(side, home_plan(town, side.rival())) == :no_foothold(home(side.rival()))
+  expect town.refusal(side, Plan { wind: 9 }) == :wrong_total(9, 10)
+  expect Street.all.filter(street => town.reaches(:flowers, street))
+    == [:almond, :drummers, :exchange, :guava]
+  expect town.refusal(side, Plan { wind: 11 }) == :wrong_total(11, 10)
+  expect town.refusal(side, home_plan(town, side.rival())) == :out_of_reach(home(side.rival()))
 }
 
 test "blooms meet the ash, and windborne seed lands on top of it" {
   var town = Town(:straight)
   _ = town.pass_at_home(1, :dry, buried: 2, wind: 5)
-  expect town.flowers() == [2, 1, 2, 8, 0, 0, 0, 0, 0]
+  expect town.flowers() == [3, 4, 3, 12, 0, 0, 0, 0, 0]
   expect town.score() == Tally { flowers: 4, creeper: 1 }
-  expect town.seed(:flowers) == 12
+  expect town.seed(:flowers) == 13
   expect town.plot(:drummers).ash.layers == [Layer { year: 1, feet: 1, seed: Tally { flowers: 2 } }]
   expect town.plots.map(plot => plot.ash.depth()) == [2, 2, 2, 1, 1, 1, 1, 1, 1]
 }
@@ -49,10 +51,12 @@ test "rain wakes only what it reaches, and cuts deepest along its ghaut" {
   var town = Town(:straight)
   for year in 1..=3 { _ = town.pass_at_home(year, :dry, buried: year) }
   events = town.pass_at_home(4, :showers)
-  expect events.wakings.map(waking => (waking.layer.year, waking.plants.flowers))
-    == [(2, 6), (3, 6)]
-  expect town.plot(:drummers).ash.layers == [Layer { year: 1, feet: 1, seed: Tally { flowers: 1 } }]
-  expect town.plots.map(plot => plot.ash.depth()) == [5, 8, 8, 1, 4, 4, 1, 4, 4]
+  expect events.wakings.map(waking => (waking.layer.year, waking.plants.flowers)) == [(3, 9)]
+  expect town.plot(:drummers).ash.layers == [
+    Layer { year: 1, feet: 1, seed: Tally { flowers: 1 } },
+    Layer { year: 2, feet: 1, seed: Tally { flowers: 2 } },
+  ]
+  expect town.plots.map(plot => plot.ash.depth()) == [6, 8, 8, 2, 4, 4, 2, 4, 4]
 }
 
 test "each side climbs when the ash is high enough" {
@@ -83,15 +87,15 @@ test "one storm opens a hoard that's nine years old, and turns the whole hill ye
   expect town.score().flowers == 1
 
   events = town.pass_at_home(10, :hurricane)
-  expect events.wakings.map(waking => waking.plants.flowers) == [70, 63]
+  expect events.wakings.map(waking => waking.plants.flowers) == [133, 119]
 
   // Flowers reach every street, though the creeper crowds them in the one where it put all its
   // seed.
-  expect town.flowers() == [12, 12, 12, 12, 12, 4, 12, 12, 12]
+  expect town.flowers() == [12, 12, 12, 12, 12, 3, 12, 12, 12]
   expect town.score() == Tally { flowers: 8, creeper: 1 }
 }
 
-// Where one seed goes. If the side doesn't grow in that street, the seed rides the wind.
+// Where one seed goes. If the side can't reach that street, the seed rides the wind.
 type Choice = bloom(Street) | bury(Street)
 data Season { flowers: [Choice; 5], creeper: [Choice; 5], weather: Weather }
 
@@ -99,8 +103,8 @@ fn plan_from(choices: [Choice], town: Town, side: Side) -> Plan {
   var plan = Plan {}
   for seed in 0..town.seed(side) {
     match choices[seed % choices.size] {
-      :bloom(street) if town.grows(side, street) => plan.bloom[Int(street)] += 1
-      :bury(street) if town.grows(side, street) => plan.bury[Int(street)] += 1
+      :bloom(street) if town.reaches(side, street) => plan.bloom[Int(street)] += 1
+      :bury(street) if town.reaches(side, street) => plan.bury[Int(street)] += 1
       else => plan.wind += 1
     }
   }

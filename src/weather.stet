@@ -13,22 +13,22 @@ pub table Ashfall | feet: Thickness {
 // `swept` is the percentage of plants that it carries off along the ghaut.
 pub table Rain | cut: Size | wash: Size | swept: Size {
   dry          | 0         | 0          | 0
-  showers      | 3         | 0          | 0
-  storm        | 8         | 1          | 50
+  showers      | 2         | 0          | 0
+  storm        | 6         | 1          | 50
   hurricane    | 24        | 2          | 100
 }
 
 // The mountain quietens and the rains grow, so that seed which is buried early can hope to wake.
 // Each column has a weight for each case of its type.
 pub table Era | ashfall: [Size; 3] | rain: [Size; 4] {
-  early       | [2, 4, 4]          | [4, 5, 1, 0]
-  middle      | [4, 4, 2]          | [2, 4, 3, 1]
-  late        | [7, 2, 1]          | [1, 2, 3, 4]
+  early       | [2, 4, 4]          | [5, 4, 1, 0]
+  middle      | [4, 4, 2]          | [5, 8, 6, 1]
+  late        | [7, 2, 1]          | [1, 1, 3, 5]
 }
 
 pub table era_of(year: Year) -> Era {
   1..=4 => :early
-  5..=8 => :middle
+  5..=9 => :middle
   else  => :late
 }
 

@@ -1,0 +1,44 @@
+import random
+import sim
+import ./plan { Plans }
+import ./streets { Layout }
+import ./weather { Weather }
+
+fn some_forecast() -> Forecast {
+  var rng = random.new(1)
+  Forecast.first(edit rng)
+}
+
+test "the rules of thumb place every seed, and only within reach" (
+  layout: Layout,
+  forecast: Forecast,
+  side: Side,
+) {
+  town = Town(layout)
+  buried = Sim.below(town.seed(side) + 1)
+  var plan = Plan {}
+  add_hoard(edit plan, buried, town, side, forecast)
+  add_blooms(edit plan, town.seed(side) - buried, town, side, forecast)
+  expect town.refusal(side, plan) is none and plan.bury.sum() == buried and plan.wind == 0
+}
+
+test "a hoard goes where the ghauts meet" {
+  var plan = Plan {}
+  add_hoard(edit plan, 4, Town(:hourglass), each(Side.all), some_forecast())
+  expect plan.bury[Int(Street.exchange)] == 4
+}
+
+test "a side that has been washed off the hill can still ride the wind" {
+  var town = Town(:straight), doomed = Plan {}
+  doomed.bloom[Int(Street.drummers)] = 10
+  _ = town.pass_year(
+    1,
+    Plans { flowers: doomed, creeper: Plan { wind: 10 } },
+    Weather { ashfall: :light, wind: :upper, rain: :hurricane, ghaut: :left },
+  )
+
+  var plan = Plan {}
+  add_hoard(edit plan, 4, town, :flowers, some_forecast())
+  add_blooms(edit plan, 5, town, :flowers, some_forecast())
+  expect plan == Plan { wind: 9 } and town.refusal(:flowers, plan) is none
+}
