@@ -42,11 +42,11 @@ fn price(town: Town, side: Side, street: Street, forecast: Forecast) -> Size {
   max(seeds.to_int() else panic("a price is finite"), 0)
 }
 
-// Pays for the cheapest streets first, and shares what's left among those.
-// If no street is within reach, the seed rides the wind.
+// Pays for the cheapest streets first, counting what the plan has put there, and shares what's left
+// among those. If no street is within reach, the seed rides the wind.
 pub fn add_blooms(edit plan: Plan, seeds: Size, town: Town, side: Side, forecast: Forecast) {
   offers = within_reach(town, side)
-    .map(street => (street, price(town, side, street, forecast)))
+    .map(street => (street, max(price(town, side, street, forecast) - plan.bloom[Int(street)], 0)))
     .sorted_by(((_, cost)) => cost)
   if offers.is_empty() {
     plan.wind += seeds

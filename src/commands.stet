@@ -1,0 +1,135 @@
+// Reads what the player types, and turns an order for the season into a plan.
+import ./plan { Plan }
+import ./sowing { add_blooms, add_hoard }
+import ./streets { Street }
+import ./town { Town }
+import ./weather { Forecast }
+
+pub type Way = bloom | wind | bury
+pub type Amount = seeds(u16) | rest
+
+// One part of an order, such as "bury 3 in E".
+pub data Share { way: Way, amount: Amount, street: Street? = none }
+
+pub type Command = sow(List<Share>) | look(Street) | layers | map | rules | help | quit | nothing
+
+pub table Mistake | advice: Str {
+  unknown_word    | "I didn't follow that."
+  unknown_street  | "Name a street by its letter, from A to I."
+  bad_amount      | "Say how many seeds, as a whole number or as 'rest'."
+  too_many        | "That's far more seed than you have."
+  three_amounts   | "Give three numbers: how many bloom, ride the wind and are buried."
+  aimed_wind      | "The wind goes where it likes, so it takes no street."
+  two_rests       | "Only one share can be the rest."
+  overspent       | "That uses more seed than you have, so there's no rest."
+}
+
+// A street goes by its letter or the first word of its name.
+fn parse_street(word: Str) -> Street? {
+  Street.all.first_where(street => word == street.letter.lower_ascii() or word == street.name)
+}
+
+fn parse_way(word: Str) -> Way? { Way.from_name(word) }
+
+fn is_amount(word: Str) -> Bool {
+  word is "rest" | "all" or word.bytes.all(byte => byte.is_digit())
+}
+
+fn parse_amount(word: Str) -> Amount {
+  if not is_amount(word) { fail Mistake.bad_amount }
+  if word is "rest" | "all" { return :rest }
+
+  number = word.to_int() else fail Mistake.too_many
+  :seeds(u16.of(number) else fail Mistake.too_many)
+}
+
+// Reads "4 3 3", or "4 3 3 e" to say where the seed is buried.
+fn parse_short_order(words: [Text]) -> List<Share> {
+  street: Street? = match words {
+    [_, _, _] => none
+    [_, _, _, name] if not is_amount(name) => parse_street(name) else fail Mistake.unknown_street
+    else => fail Mistake.three_amounts
+  }
+
+  [
+    Share { way: :bloom, amount: parse_amount(words[0]) },
+    Share { way: :wind, amount: parse_amount(words[1]) },
+    Share { way: :bury, amount: parse_amount(words[2]), street },
+  ]
+}
+
+// Reads "bloom 2 a bloom 2 d wind 3 bury rest e".
+fn parse_long_order(words: [Text]) -> List<Share> {
+  var shares = List<Share>(), at = 0
+  while at < words.size {
+    way = parse_way(words[at]) else fail Mistake.unknown_word
+    amount = parse_amount(words.get(at + 1) else fail Mistake.bad_amount)
+    at += 2
+
+    var street: Street? = none
+    if words.get(at) is some(word) and parse_way(word) is none {
+      if way is :wind { fail Mistake.aimed_wind }
+      street = parse_street(word) else fail Mistake.unknown_street
+      at += 1
+    }
+
+    shares.push(Share { way, amount, street })
+  }
+
+  shares
+}
+
+// Drops the commas, and the words that only make a line read well, as in "bury 3 in Bell Lane".
+fn words_of(line: Str) -> List<Text> {
+  var text = line.lower_ascii().replace(",", " ")
+  for street in Street.all { text = text.replace(street.title.lower_ascii(), street.name) }
+  text.words().filter(word => word is not "in" | "at" | "and" | "the").map(word => copy word)
+}
+
+pub fn parse(line: Str) -> Command {
+  words = words_of(line)
+  match words {
+    [] => :nothing
+    ["layers"] => :layers
+    ["map"] | ["look"] | ["forecast"] => :map
+    ["rules"] => :rules
+    ["help"] | ["?"] => :help
+    ["quit"] | ["q"] | ["exit"] => :quit
+    ["look" | "layers", name] => :look(parse_street(name) else fail Mistake.unknown_street)
+    [name] if parse_street(name) is some(street) => :look(street)
+    [first, ..] if is_amount(first) => :sow(parse_short_order(words))
+    else => :sow(parse_long_order(words))
+  }
+}
+
+fn Amount.or_rest(self, rest: Size) -> Size {
+  match self {
+    :seeds(count) => count
+    :rest => rest
+  }
+}
+
+// Seed with no street named is placed by the same rules of thumb as the creeper's.
+// The plan may still be against the rules, which is for the game to say.
+pub fn make_plan(shares: [Share], town: Town, forecast: Forecast) -> Plan {
+  rests = shares.count(share => share.amount is :rest)
+  if rests > 1 { fail Mistake.two_rests }
+
+  spare = town.seed(:flowers) - shares.sum(share => share.amount.or_rest(0))
+  if rests == 1 and spare < 0 { fail Mistake.overspent }
+
+  var plan = Plan {}, loose_blooms = 0
+  for share in shares {
+    seeds = share.amount.or_rest(max(spare, 0))
+    match (share.way, share.street) {
+      (:wind, _) => plan.wind += seeds
+      (:bloom, some(street)) => plan.bloom[Int(street)] += seeds
+      (:bloom, none) => loose_blooms += seeds
+      (:bury, some(street)) => plan.bury[Int(street)] += seeds
+      (:bury, none) => add_hoard(edit plan, seeds, town, :flowers, forecast)
+    }
+  }
+
+  add_blooms(edit plan, loose_blooms, town, :flowers, forecast)
+  plan
+}

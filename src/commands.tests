@@ -1,0 +1,50 @@
+import random
+
+fn plan_for(line: Str) -> Plan {
+  :sow(shares) = parse(line) else panic("the line is an order")
+  var rng = random.new(1)
+  make_plan(shares, Town(:hourglass), Forecast.first(edit rng))
+}
+
+expect parse("  ") == :nothing
+expect parse("QUIT") == :quit
+expect parse("e") == :look(:exchange)
+expect parse("look at Bell Lane") == :look(:bell)
+expect parse("4 3 3 g") == parse("Bloom 4, wind 3 and bury 3 in Guava Alley")
+
+test "named streets get just what was ordered" {
+  expect plan_for("bloom 1 a bloom 2 d wind 3 bury rest g bloom 1 a")
+    == Plan { bloom: [2, 0, 0, 2, 0, 0, 0, 0, 0], wind: 3, bury: [0, 0, 0, 0, 0, 0, 3, 0, 0] }
+  expect plan_for("wind all") == Plan { wind: 10 }
+}
+
+test "seed with no street is placed for the player" {
+  plan = plan_for("rest 2 3")
+  expect plan.bloom.sum() == 5 and plan.wind == 2 and plan.bury[Int(Street.exchange)] == 3
+}
+
+test "each mistake is named" {
+  expect parse("dance") fails :unknown_word
+  expect parse(each("look z", "1 2 3 z", "bury 3 z")) fails :unknown_street
+  expect parse(each("bloom", "bloom -1", "bloom 1.5", "1 x 3")) fails :bad_amount
+  expect parse(each("wind 65536", "wind 99999999999999999999")) fails :too_many
+  expect parse(each("10", "5 5", "1 2 3 4")) fails :three_amounts
+  expect parse("wind 3 a") fails :aimed_wind
+  expect plan_for("rest rest 1") fails :two_rests
+  expect plan_for("11 0 rest") fails :overspent
+}
+
+test "an order's seed is neither lost nor moved to another use" (
+  bloom: u8,
+  wind: u8,
+  bury: u8,
+  street: Street,
+) {
+  plan = plan_for("{bloom} {wind} {bury} {street.letter}")
+  expect plan.bloom.sum() == bloom and plan.wind == wind
+  expect plan.bury.sum() == bury and plan.bury[Int(street)] == bury
+}
+
+test "any line is either read or refused" (line: Text) {
+  _ = parse(line) catch _ { :nothing }
+}
