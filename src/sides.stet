@@ -1,8 +1,9 @@
 // The two rivals, and a count for each of them.
 
-pub table Side | title: Str {
-  flowers      | "the flowers"
-  creeper      | "the creeper"
+// `mark` stands for one of the side's plants or seeds on the screen.
+pub table Side | mark: Str {
+  flowers      | "*"
+  creeper      | "#"
 }
 
 pub fn Side.rival(self) -> Side {

@@ -1,0 +1,73 @@
+import random
+import ./plan { Plan, Plans }
+import ./weather { Weather }
+
+fn town_after_three_years() -> Town {
+  var town = Town(:diamond)
+  for year in 1..=3 {
+    var flowers = Plan { wind: 1 }, creeper = Plan {}
+    flowers.bury[Int(Street.drummers)] = year - 1
+    flowers.bloom[Int(Street.almond)] = town.seed(:flowers) - flowers.total()
+    creeper.bury[Int(Street.exchange)] = 4
+    creeper.bloom[Int(Street.fiddlers)] = town.seed(:creeper) - creeper.total()
+    weather = Weather { ashfall: :steady, wind: :middle, rain: :dry, ghaut: :left }
+    _ = town.pass_year(year, Plans { flowers, creeper }, weather)
+  }
+
+  town
+}
+
+fn some_forecast() -> Forecast {
+  var rng = random.new(3)
+  Forecast.first(edit rng)
+}
+
+test "the map shows each street's ash, plants and perches, and the ghauts between" {
+  expect map(town_after_three_years()) == """
+    A Almond Rise, 6 ft       B Bell Lane, 6 ft         C Cistern Road, 6 ft
+    ************ yours 14-0   ............              ............
+    balconies **
+          v~~~~~~~~~~~~~~~~~~~~~~~~~v~~~~~~~~~~~~~~~~~~~~~~~~~v
+    D Drummers Yard, 9 ft     E Exchange Square, 9 ft   F Fiddlers Row, 9 ft
+    **.......... yours 4-0    ............              .########### creeper 13-0
+    balconies **                                        balconies ##
+          '~~~~~~~~~~~~~~~~~~~~~~~~~v~~~~~~~~~~~~~~~~~~~~~~~~~'
+    G Guava Alley, 6 ft       H Harbour Steps, 6 ft     I Indigo Wharf, 6 ft
+    ............              ............              ............
+
+    """
+}
+
+test "both sides' hoards are listed from the top down" {
+  expect hoards(Town(:diamond)) == ""
+  expect hoards(town_after_three_years()) == """
+    Buried seed, and how deep the rain must cut to wake it
+      D  3 ft: 2* (yr 3)         6 ft: 1* (yr 2)
+      E  3 ft: 4# (yr 3)         6 ft: 4# (yr 2)         9 ft: 4# (yr 1)
+
+    """
+}
+
+test "the forecast shows the odds of all that may come" {
+  expect forecast_lines(some_forecast(), :diamond) == """
+    Forecast
+      Ash   10% light (1 ft), 90% heavy (3 ft)
+      Wind  30% to the upper town, 10% to the middle town, 60% to the lower town
+      Rain  10% dry, 60% showers (2 ft), 30% storm (6 ft)
+      Water 20% down B-D-H, 40% down B-E-H, 40% down B-F-H
+
+    """
+}
+
+test "a street's details list every layer, even one with no seed" {
+  expect street_details(town_after_three_years(), :drummers, 4, some_forecast()) == """
+    D Drummers Yard  **.......... yours 4-0  balconies **
+    It lies under 9 ft of ash. Its balconies are at 6 ft, and its roofs at 13 ft.
+    If it rains this year, the chance that the water runs here is 20%.
+    Layer   Thick  Cut to open  Seed  Plants if woken now
+    year 3   3 ft         3 ft  2*    6*
+    year 2   3 ft         6 ft  1*    5*
+    year 1   3 ft         9 ft
+
+    """
+}
