@@ -128,9 +128,11 @@ pub fn street_details(town: Town, street: Street, year: Year, forecast: Forecast
   plot = town.plot(street)
   text = "{street.letter} {street.title}  {plants_line(plot)}  {perches_line(plot)}".trim_end()
     + "\n"
-    + paragraph(
-      "It lies under {plot.ash.depth()} ft of ash. Its balconies are at {street.row.balconies} ft, and its roofs at {street.row.roofs} ft. If it rains this year, the chance that the water runs here is {forecast.water_percent(town.layout, street)}%."
-    )
+    + paragraph("""
+      It lies under {plot.ash.depth()} ft of ash. Its balconies are at {street.row.balconies} ft,
+      and its roofs at {street.row.roofs} ft. If it rains this year, the chance that the water
+      runs here is {forecast.water_percent(town.layout, street)}%.
+      """)
   if plot.ash.layers.is_empty() { return text }
 
   var rows: List<List<Text>> = [["Layer", "Thick", "Cut to open", "Seed", "Plants if woken now"]]

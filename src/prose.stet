@@ -4,10 +4,12 @@ import ./streets { Ghaut, Layout }
 
 pub const width = 78
 
-// Returns whole lines. The first begins with `lead`, and the others are indented to match.
+// Fills the text into whole lines. The first begins with `lead`, and the others are indented to
+// match.
 pub fn paragraph(text: Str, lead: Str = "") -> Text {
   var lines = ""
-  for index, row in wrapping.at_spaces(text, F64(width - lead.size), word => F64(word.size)) {
+  rows = wrapping.at_spaces(text.replace("\n", " "), F64(width - lead.size), word => F64(word.size))
+  for index, row in rows {
     lines += if index == 0 { "{lead}{row}\n" } else { "{" ".repeat(lead.size)}{row}\n" }
   }
 

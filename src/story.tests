@@ -1,0 +1,48 @@
+import ./creeper
+import ./plan { Plans }
+import ./weather { Rain }
+
+test "a year's story has both moves, the weather, and all that woke or climbed" {
+  var town = Town(:straight), told = ""
+  for year in 1..=10 {
+    var flowers = Plan {}, rival = Plan { wind: 1 }
+    flowers.bury[Int(Street.drummers)] = if year <= 2 { 7 } else { 0 }
+    flowers.bloom[Int(Street.drummers)] = town.seed(:flowers) - flowers.total()
+    rival.bury[Int(Street.fiddlers)] = if year == 10 { 1 } else { 0 }
+    rival.bloom[Int(Street.fiddlers)] = town.seed(:creeper) - rival.total()
+    plans = Plans { flowers, creeper: rival }
+    rain = if year == 10 { Rain.hurricane } else { Rain.dry }
+    weather = Weather { ashfall: :light, wind: :lower, rain, ghaut: :left }
+    events = town.pass_year(year, plans, weather)
+    told = year_told(Report { year, plans, weather, events }, town)
+  }
+
+  expect told == """
+    You:     bloom 10 in D
+    Creeper: bloom 10 in F; wind 1; bury 1 in F
+
+    A fine ash sifts down: 1 ft, and a foot more in the lower town, where the wind
+    is blowing. A hurricane! The water roars down A-D-G, and cuts up to 24 ft.
+    * In Drummers Yard the rain finds what you buried 9 years ago and since: 14
+      seeds wake as 252 plants, more than one street can hold.
+    # In Fiddlers Row the rain finds what the creeper buried this year: 1 seed
+      wakes as 1 plant.
+    * You climb to the balconies of Bell Lane, Cistern Road and Exchange Square,
+      and to the roofs of Harbour Steps and Indigo Wharf.
+
+    """
+}
+
+test "the ending names the side that covers most streets" {
+  var game = Game(u32(each(0..30)))
+  while not game.is_over() {
+    _ = game.play(creeper.choose_plan(:grasping, :flowers, game.town, game.year(), game.forecast))
+  }
+
+  yellow = Street.all.count(street => game.town.plot(street).holder() == :flowers)
+  green = Street.all.count(street => game.town.plot(street).holder() == :creeper)
+  text = ending(game)
+  expect text.contains("The flowers win, {yellow} street") == (yellow > green)
+  expect text.contains("The creeper wins, {green} street") == (green > yellow)
+  expect text.contains("a draw, with {yellow} street") == (yellow == green)
+}
