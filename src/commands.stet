@@ -11,7 +11,7 @@ pub type Amount = seeds(u16) | rest
 // One part of an order, such as "bury 3 in E".
 pub data Share { way: Way, amount: Amount, street: Street? = none }
 
-pub type Command = sow(List<Share>) | look(Street) | layers | map | rules | help | quit | nothing
+pub type Command = sow(List<Share>) | look(Street) | layers | map | rules | help | quit
 
 pub table Mistake | advice: Str {
   unknown_word    | "I didn't follow that."
@@ -89,9 +89,8 @@ fn words_of(line: Str) -> List<Text> {
 pub fn parse(line: Str) -> Command {
   words = words_of(line)
   match words {
-    [] => :nothing
     ["layers"] => :layers
-    ["map"] | ["look"] | ["forecast"] => :map
+    [] | ["map"] | ["look"] | ["forecast"] => :map
     ["rules"] => :rules
     ["help"] | ["?"] => :help
     ["quit"] | ["q"] | ["exit"] => :quit

@@ -6,7 +6,7 @@ fn plan_for(line: Str) -> Plan {
   make_plan(shares, Town(:hourglass), Forecast.first(edit rng))
 }
 
-expect parse("  ") == :nothing
+expect parse("  ") == :map
 expect parse("QUIT") == :quit
 expect parse("e") == :look(:exchange)
 expect parse("look at Bell Lane") == :look(:bell)
@@ -46,5 +46,5 @@ test "an order's seed is neither lost nor moved to another use" (
 }
 
 test "any line is either read or refused" (line: Text) {
-  _ = parse(line) catch _ { :nothing }
+  _ = parse(line) catch _ { :map }
 }

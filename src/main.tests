@@ -1,0 +1,74 @@
+// These run the real main on a simulated machine.
+import server/scenarios { CommandResult, becomes_true, run_command, start_command }
+
+fn with_game(scene: fn()) { scenarios.run(main, autostart: false, scene) }
+
+// Returns what's printed in a game that has to end well.
+fn transcript(input: [u8], arguments: Str = "--game 7") -> Text {
+  run = run_command(arguments, input: input)
+  expect run.exit_code == 0 and run.stderr == ""
+  run.stdout
+}
+
+fn whole_game() -> Text { "rest 2 4\n".repeat(12) }
+
+test "a game ends after its twelfth move, and not before" with scenarios {
+  with_game(() => {
+    short = transcript("rest 2 4\n".repeat(11))
+    expect short.contains("Year 12 of 12")
+      and short.ends_with("You leave the hill to the weather.\n")
+    expect not short.contains("Twelve years have passed.")
+
+    whole = transcript(whole_game())
+    expect whole.count("Twelve years have passed.") == 1
+    expect transcript(whole_game() + "rest 2 4\n") == whole
+  })
+}
+
+test "a game without a number can be played again by the one that it prints" with scenarios {
+  with_game(() => {
+    first = transcript(whole_game(), "")
+    expect transcript(whole_game(), "--game {first.lines()[0].trim_prefix("Game ")}") == first
+  })
+}
+
+test "looking around and making mistakes cost nothing" with scenarios {
+  with_game(() => {
+    line = each("", "e", "layers", "rules", "help", "dance", "1 1 1", "99 0 0", "bury all i")
+    plain = transcript(whole_game())
+    (_, some(moves)) = plain.cut_text("You:  ") else panic("a year was played")
+    expect transcript("{line}\n{whole_game()}").ends_with(moves)
+  })
+}
+
+test "a refusal says what's wrong" with scenarios {
+  with_game(() => {
+    expect transcript("1 1 1").contains("That adds up to 3, but you have 10 seeds to divide.")
+    expect transcript("bury all i").contains("Indigo Wharf is too far from your flowers.")
+    expect transcript([0xff, 0, '\n']).contains("I didn't follow that.")
+  })
+}
+
+test "everything fits a terminal of 80 columns" (number: u32) with scenarios {
+  with_game(() => {
+    input = "help\nrules\n" + "layers\nrest 2 4\n".repeat(12)
+    expect transcript(input, "--game {number}").lines().all(line => line.size < 80)
+  })
+}
+
+test "each line is answered before the next is read" with scenarios {
+  with_game(() => {
+    game = start_command("--game 7 --creeper patient")
+    expect becomes_true(1s, () => game.stdout().contains("This creeper is patient."))
+    game.type_text("4 3 3\n")
+    expect becomes_true(1s, () => game.stdout().contains("Year 2 of 12"))
+    game.type_text("quit\n")
+    expect game.wait_for_exit(1s) == 0
+  })
+}
+
+test "a wrong option is refused" with scenarios {
+  with_game(() => {
+    expect run_command(each("--game -1", "--game 4294967296", "--creeper shy")).exit_code == 2
+  })
+}

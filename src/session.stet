@@ -1,0 +1,96 @@
+// A sitting at the game: each line that the player types gets some whole lines in reply.
+import ./ash { last_year }
+import ./board
+import ./commands { Mistake, Share }
+import ./game { Game }
+import ./guide
+import ./prose { listed, paragraph }
+import ./story
+import ./streets { Street }
+import ./town { Refusal }
+
+pub type Session { game: Game, has_quit: Bool = false }
+
+pub fn Session.new(take game: Game) -> Session { Session { game } }
+
+pub fn Session.is_over(self) -> Bool { @has_quit or @game.is_over() }
+
+fn Session.prompt(self) -> Text {
+  seed = @game.town.seed(:flowers)
+  reach = Street.all.filter(street => @game.town.reaches(:flowers, street))
+  if reach.is_empty() {
+    return "You have {seed} seeds, and no street to sow. Type 'wind all'.\n"
+  }
+
+  third = seed / 3
+  "You have {seed} seeds, and can reach {listed(reach.map(street => copy street.letter))}.\n"
+    + "Bloom, wind, bury? (such as '{seed - 2 * third} {third} {third}', or 'help')\n"
+}
+
+fn Session.overview(self) -> Text {
+  town = @game.town
+  score = town.score()
+  "== Year {@game.year()} of {last_year} ==  Streets: flowers {score.flowers}, creeper {score.creeper}\n"
+    + board.map(town)
+    + "\n"
+    + board.hoards(town)
+    + board.forecast_lines(@game.forecast, town.layout)
+    + @prompt()
+}
+
+pub fn Session.opening(self) -> Text {
+  temperament = @game.temperament
+  "{guide.introduction()}\n"
+    + paragraph("This creeper is {temperament.name}. {temperament.habit}")
+    + "\n{@overview()}"
+}
+
+fn Session.details(self, street: Street) -> Text {
+  board.street_details(@game.town, street, @game.year(), @game.forecast)
+}
+
+fn Session.sow(edit self, shares: [Share]) -> Text {
+  report = @game.play(commands.make_plan(shares, @game.town, @game.forecast))
+  told = "\n{story.year_told(report, @game.town)}\n"
+  if @game.is_over() {
+    "{told}{board.map(@game.town)}\n{story.ending(@game)}"
+  } else {
+    told + @overview()
+  }
+}
+
+fn Session.obey(edit self, line: Str) -> Text {
+  match commands.parse(line) {
+    :sow(shares) => @sow(shares)
+    :look(street) => @details(street) + @prompt()
+    :layers => Street.all.map(street => "{@details(street)}\n").join("") + @prompt()
+    :map => @overview()
+    :rules => guide.rules() + @prompt()
+    :help => guide.help + @prompt()
+    :quit => {
+      @has_quit = true
+      "You leave the hill to the weather.\n"
+    }
+  }
+}
+
+fn explain(refusal: Refusal) -> Text {
+  match refusal {
+    :wrong_total(sown, held) => "That adds up to {sown}, but you have {held} seeds to divide."
+    :out_of_reach(street) =>
+      "{street.title} is too far from your flowers. Try a nearer street, or the wind."
+  }
+}
+
+pub fn Session.reply(edit self, line: Str) -> Text {
+  require not @is_over()
+
+  @obey(line) catch e {
+    problem = match e {
+      Mistake(mistake) => copy mistake.advice
+      Refusal(refusal) => explain(refusal)
+    }
+
+    paragraph(problem) + @prompt()
+  }
+}
