@@ -19,7 +19,7 @@ fn show(lines: Str) {
 fn play(options: Options) {
   number = options.game else u32(Random.below(1_000_000))
   var session = Session(Game(number, options.creeper)), input = io.stdin()
-  show("Game {number}\n\n{session.opening()}")
+  show("Game {number}\n\n" + session.opening())
   while not session.is_over() {
     // The end of the input leaves the game, as "quit" does.
     line = input.read_line() else copy "quit".bytes

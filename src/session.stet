@@ -9,7 +9,11 @@ import ./story
 import ./streets { Street }
 import ./town { Refusal }
 
-pub type Session { game: Game, has_quit: Bool = false }
+pub type Session {
+  game: Game,
+  flowerings: List<Street> = [],  // a street for each memory that has been told
+  has_quit: Bool = false,
+}
 
 pub fn Session.new(take game: Game) -> Session { Session { game } }
 
@@ -38,11 +42,25 @@ fn Session.overview(self) -> Text {
     + @prompt()
 }
 
-pub fn Session.opening(self) -> Text {
+// Tells a memory of each street that the flowers cover now, and didn't before.
+fn Session.remember(edit self, covered_before: [Street]) -> Text {
+  var text = ""
+  for street in @game.town.streets_of(:flowers) {
+    if covered_before.has(street) { continue }
+
+    text += story.flowering(street, @flowerings.count(earlier => earlier == street))
+    @flowerings.push(street)
+  }
+
+  text
+}
+
+pub fn Session.opening(edit self) -> Text {
   temperament = @game.temperament
+  first_memory = @remember([])
   "{guide.introduction()}\n"
     + paragraph("This creeper is {temperament.name}. {temperament.habit}")
-    + "\n{@overview()}"
+    + "{first_memory}\n{@overview()}"
 }
 
 fn Session.details(self, street: Street) -> Text {
@@ -50,8 +68,11 @@ fn Session.details(self, street: Street) -> Text {
 }
 
 fn Session.sow(edit self, shares: [Share]) -> Text {
+  before = @game.town.streets_of(:flowers)
   report = @game.play(commands.make_plan(shares, @game.town, @game.forecast))
-  told = "\n{story.year_told(report, @game.town)}\n"
+  memories = @remember(before)
+  told = "\n{story.year_told(report, @game.town)}{story.losses(before, @game.town)}"
+    + "{memories}{story.whole_hill(before, @game.town)}\n"
   if @game.is_over() {
     "{told}{board.map(@game.town)}\n{story.ending(@game)}"
   } else {

@@ -1,5 +1,6 @@
 // Tells what happened in a year, and how the game ended.
 import ./game { Game, Report }
+import ./memories { memory }
 import ./plan { Plan }
 import ./plot { Perch, room }
 import ./prose { listed, paragraph, route }
@@ -88,6 +89,28 @@ pub fn year_told(report: Report, town: Town) -> Text {
 
   for side in Side.all { text += climb_lines(report, town, side) }
   text
+}
+
+// `before` is the streets that the flowers covered as the year began.
+pub fn losses(before: [Street], town: Town) -> Text {
+  lost = before.filter(street => town.plot(street).holder() != :flowers)
+  if lost.is_empty() { return "" }
+
+  paragraph("The yellow fades from {listed(lost.map(street => copy street.title))}.", "- ")
+}
+
+pub fn flowering(street: Street, times_before: Size) -> Text {
+  again = if times_before > 0 { " again" } else { "" }
+  "\n* {street.title} flowers{again}.\n" + paragraph(memory(street, times_before), "    ")
+}
+
+pub fn whole_hill(before: [Street], town: Town) -> Text {
+  has_turned = before.size < Street.all.size and town.streets_of(:flowers) == Street.all
+  if has_turned {
+    "\n*** From the mountain to the sea, the whole hill is yellow. ***\n"
+  } else {
+    ""
+  }
 }
 
 pub fn ending(game: Game) -> Text {

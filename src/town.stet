@@ -28,6 +28,10 @@ pub fn Town.new(layout: Layout) -> Town {
 
 pub fn Town.plot(self, street: Street) -> read Plot { @plots[Int(street)] }
 
+pub fn Town.streets_of(self, side: Side) -> List<Street> {
+  Street.all.filter(street => @plot(street).holder() == side)
+}
+
 // How many streets each side covers.
 pub fn Town.score(self) -> Tally {
   Tally.by(side => @plots.count(plot => plot.holder() == side))
