@@ -72,3 +72,27 @@ test "a wrong option is refused" with scenarios {
     expect run_command(each("--game -1", "--game 4294967296", "--creeper shy")).exit_code == 2
   })
 }
+
+test "a terminal gets colour, and time to read before each map" with scenarios {
+  with_game(() => {
+    game = start_command("--game 7", has_terminal: true)
+    expect becomes_true(1s, () => game.stdout().contains("Press Enter for year 1."))
+    expect not game.stdout().contains("Year 1 of 12")
+    game.type_text("\r")
+    expect becomes_true(1s, () => game.stdout().contains("\x1b[93m******\x1b[0m...... yours 6-0"))
+    game.type_text("4 3 3\r")
+    expect becomes_true(1s, () => game.stdout().contains("Press Enter for year 2."))
+    game.type_text("q\r")
+    expect game.wait_for_exit(1s) == 0
+  })
+}
+
+test "a pipe gets no colour, and nor does NO_COLOR" with scenarios {
+  with_game(() => {
+    expect not transcript(whole_game()).contains("\x1b")
+    game = start_command("NO_COLOR=1 --game 7", has_terminal: true)
+    game.type_text("\rq\r")
+    expect game.wait_for_exit(1s) == 0
+    expect game.stdout().contains("******...... yours 6-0")
+  })
+}

@@ -8,12 +8,13 @@ pub const width = 78
 // match.
 pub fn paragraph(text: Str, lead: Str = "") -> Text {
   var lines = ""
-  rows = wrapping.at_spaces(text.replace("\n", " "), F64(width - lead.size), word => F64(word.size))
+  unbroken = text.replace("\n", " ").replace(" ft", "_ft")  // A number stays with its unit.
+  rows = wrapping.at_spaces(unbroken, F64(width - lead.size), word => F64(word.size))
   for index, row in rows {
     lines += if index == 0 { "{lead}{row}\n" } else { "{" ".repeat(lead.size)}{row}\n" }
   }
 
-  lines
+  lines.replace("_ft", " ft")
 }
 
 // Joins items as in "a, b and c".

@@ -11,11 +11,12 @@ import ./town { Refusal }
 
 pub type Session {
   game: Game,
+  pauses: Bool,  // wait for Enter before each new map, so that memories don't scroll away unread
   flowerings: List<Street> = [],  // a street for each memory that has been told
   has_quit: Bool = false,
 }
 
-pub fn Session.new(take game: Game) -> Session { Session { game } }
+pub fn Session.new(take game: Game, pauses: Bool = false) -> Session { Session { game, pauses } }
 
 pub fn Session.is_over(self) -> Bool { @has_quit or @game.is_over() }
 
@@ -31,15 +32,22 @@ fn Session.prompt(self) -> Text {
     + "Bloom, wind, bury? (such as '{seed - 2 * third} {third} {third}', or 'help')\n"
 }
 
+fn Session.titled_map(self, title: Str) -> Text {
+  score = @game.town.score()
+  "== {title} ==  Streets: flowers {score.flowers}, creeper {score.creeper}\n{board.map(@game.town)}\n"
+}
+
 fn Session.overview(self) -> Text {
   town = @game.town
-  score = town.score()
-  "== Year {@game.year()} of {last_year} ==  Streets: flowers {score.flowers}, creeper {score.creeper}\n"
-    + board.map(town)
-    + "\n"
+  @titled_map("Year {@game.year()} of {last_year}")
     + board.hoards(town)
     + board.forecast_lines(@game.forecast, town.layout)
     + @prompt()
+}
+
+fn Session.what_comes_next(self) -> Text {
+  if @game.is_over() { return @titled_map("The end") + story.ending(@game) }
+  if @pauses { "Press Enter for year {@game.year()}.\n" } else { @overview() }
 }
 
 // Tells a memory of each street that the flowers cover now, and didn't before.
@@ -60,7 +68,7 @@ pub fn Session.opening(edit self) -> Text {
   first_memory = @remember([])
   "{guide.introduction()}\n"
     + paragraph("This creeper is {temperament.name}. {temperament.habit}")
-    + "{first_memory}\n{@overview()}"
+    + "{first_memory}\n{@what_comes_next()}"
 }
 
 fn Session.details(self, street: Street) -> Text {
@@ -71,13 +79,8 @@ fn Session.sow(edit self, shares: [Share]) -> Text {
   before = @game.town.streets_of(:flowers)
   report = @game.play(commands.make_plan(shares, @game.town, @game.forecast))
   memories = @remember(before)
-  told = "\n{story.year_told(report, @game.town)}{story.losses(before, @game.town)}"
-    + "{memories}{story.whole_hill(before, @game.town)}\n"
-  if @game.is_over() {
-    "{told}{board.map(@game.town)}\n{story.ending(@game)}"
-  } else {
-    told + @overview()
-  }
+  "\n{story.year_told(report, @game.town)}{story.losses(before, @game.town)}"
+    + "{memories}{story.whole_hill(before, @game.town)}\n{@what_comes_next()}"
 }
 
 fn Session.obey(edit self, line: Str) -> Text {
