@@ -40,9 +40,16 @@ pub fn Game.year(self) -> Year {
   @years_played + 1
 }
 
+spec fn streets_covered(town: Town, side: Side) -> Int {
+  town.plots.count(plot => plot.cover().of(side) > plot.cover().of(side.rival()))
+}
+
 // Returns the side that covers more streets, or none for a draw.
 pub fn Game.winner(self) -> Side? {
   require @is_over()
+  claim every side: Side {
+    (result == side) == (streets_covered(@town, side) > streets_covered(@town, side.rival()))
+  }
 
   @town.score().leader()
 }
@@ -55,6 +62,15 @@ pub fn Game.play(edit self, flowers: Plan) -> Report {
   require not @is_over()
   claim fails == (old @town.refusal(:flowers, flowers) is not none)
   claim if fails { identical(self, old self) } else { @years_played == old @years_played + 1 }
+
+  // The creeper goes only by what's on the screen.
+  claim if succeeds {
+    result.plans.creeper
+      == creeper.choose_plan(@temperament, :creeper, old @town, result.year, old @forecast)
+  }
+
+  // Nothing comes that the forecast on the screen ruled out.
+  claim if succeeds { (old @forecast).allows(result.weather) }
 
   if @town.refusal(:flowers, flowers) is some(refusal) { fail refusal }
 

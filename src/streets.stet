@@ -48,14 +48,16 @@ pub table Layout | bends: [Size; 3] {
   diamond        | [1, 0, 1]
 }
 
+pub fn Layout.runs_through(self, ghaut: Ghaut, street: Street) -> Bool {
+  bend = @bends[Int(street.row)]
+  street.column == match ghaut {
+    :left => bend
+    :centre => 1
+    :right => 2 - bend
+  }
+}
+
 // The streets that a ghaut runs through, from the top.
 pub fn Layout.course(self, ghaut: Ghaut) -> List<Street> {
-  Street.all.filter(street => {
-    bend = @bends[Int(street.row)]
-    street.column == match ghaut {
-      :left => bend
-      :centre => 1
-      :right => 2 - bend
-    }
-  })
+  Street.all.filter(street => @runs_through(ghaut, street))
 }

@@ -78,6 +78,32 @@ fn fresh_layer(street: Street, year: Year, plans: Plans, weather: Weather) -> La
   Layer { year, feet: weather.ash_on(street), seed }
 }
 
+// True if a street's layers are last year's and one new one, with just this year's rain cut from
+// the top.
+spec fn has_weathered(
+  after: [Layer],
+  before: [Layer],
+  street: Street,
+  layout: Layout,
+  year: Year,
+  plans: Plans,
+  weather: Weather,
+) -> Bool {
+  seed = Tally {
+    flowers: plans.flowers.bury[Int(street)],
+    creeper: plans.creeper.bury[Int(street)],
+  }
+
+  sealed = before + [Layer { year, feet: weather.ash_on(street), seed }]
+  cut = if layout.runs_through(weather.ghaut, street) {
+    weather.rain.cut
+  } else {
+    weather.rain.wash
+  }
+
+  is_worn_from(after, sealed) and feet_of(after) == max(feet_of(sealed) - cut, 0)
+}
+
 // Blooms open, ash falls, the wind drops its seed on the ash, and then it rains.
 // Returns the layers that the rain opened.
 fn weather_street(
@@ -88,13 +114,15 @@ fn weather_street(
   plans: Plans,
   weather: Weather,
 ) -> List<Layer> {
+  claim has_weathered(plot.ash.layers, old plot.ash.layers, street, layout, year, plans, weather)
+
   plot.grow(Tally.by(side => plans.of(side).bloom[Int(street)] * plants_per_bloom))
   plot.take_ash(fresh_layer(street, year, plans, weather))
   if street.row == weather.wind {
     plot.grow(Tally.by(side => blown_to(street.column, plans.of(side).wind * plants_per_wind)))
   }
 
-  if layout.course(weather.ghaut).has(street) {
+  if layout.runs_through(weather.ghaut, street) {
     plot.take_rain(weather.rain.cut, weather.rain.swept)
   } else {
     plot.take_rain(weather.rain.wash, 0)
@@ -142,6 +170,17 @@ pub fn woken_in(wakings: [Waking], street: Street) -> Tally {
 
 pub fn Town.pass_year(edit self, year: Year, plans: Plans, weather: Weather) -> Events {
   require Side.all.all(side => @refusal(side, plans.of(side)) is none)
+  claim every street: Street {
+    has_weathered(
+      @plots[Int(street)].ash.layers,
+      (old @plots)[Int(street)].ash.layers,
+      street,
+      @layout,
+      year,
+      plans,
+      weather,
+    )
+  }
 
   var wakings = List<Waking>()
   for street in Street.all {

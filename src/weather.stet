@@ -81,10 +81,15 @@ pub fn Forecast.next(self, year: Year, edit rng: Rng) -> Forecast {
   forecast_for(year, Odds { tickets }, edit rng)
 }
 
+pub spec fn Forecast.allows(self, weather: Weather) -> Bool {
+  @ashfall.percent(weather.ashfall) > 0
+    and @wind.percent(weather.wind) > 0
+    and @rain.percent(weather.rain) > 0
+    and @ghaut.percent(weather.ghaut) > 0
+}
+
 pub fn Forecast.draw(self, edit rng: Rng) -> Weather {
-  // Nothing comes that the forecast ruled out.
-  claim @ashfall.percent(result.ashfall) > 0 and @wind.percent(result.wind) > 0
-  claim @rain.percent(result.rain) > 0 and @ghaut.percent(result.ghaut) > 0
+  claim @allows(result)
 
   ashfall = @ashfall.draw(edit rng)
   wind = @wind.draw(edit rng)
@@ -95,7 +100,7 @@ pub fn Forecast.draw(self, edit rng: Rng) -> Weather {
 
 // The chance, as a percentage, that any rain will run through this street.
 pub fn Forecast.water_percent(self, layout: Layout, street: Street) -> Size {
-  Ghaut.all.filter(ghaut => layout.course(ghaut).has(street)).sum(ghaut => @ghaut.percent(ghaut))
+  Ghaut.all.filter(ghaut => layout.runs_through(ghaut, street)).sum(ghaut => @ghaut.percent(ghaut))
 }
 
 // Ash lies a foot deeper where the wind blows it.
