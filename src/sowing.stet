@@ -63,7 +63,9 @@ pub fn add_blooms(edit plan: Plan, seeds: Size, town: Town, side: Side, forecast
 
   // The dearest of them are the most contested, so they're topped up first.
   chosen = offers.first_items(max(bought, 1)).reversed()
-  for extra in 0..left { plan.bloom[Int(chosen[extra % chosen.size].0)] += 1 }
+  for place, (street, _) in chosen {
+    plan.bloom[Int(street)] += left / chosen.size + if place < left % chosen.size { 1 } else { 0 }
+  }
 }
 
 // Buries the seed in the street where water is likeliest.

@@ -42,3 +42,10 @@ test "a side that has been washed off the hill can still ride the wind" {
   add_blooms(edit plan, 5, town, :flowers, some_forecast())
   expect plan == Plan { wind: 9 } and town.refusal(:flowers, plan) is none
 }
+
+// An order is placed before its total is checked, so this used to keep a player waiting.
+test "billions of blooms are placed at once" {
+  var plan = Plan {}
+  add_blooms(edit plan, 6_553_500_001, Town(:straight), :flowers, some_forecast())
+  expect plan.total() == 6_553_500_001
+}
