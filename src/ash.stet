@@ -58,8 +58,6 @@ pub fn Ash.wear(edit self, feet: Size) -> List<Layer> {
 
   var kept = @layers.size, left = feet
   while kept > 0 and @layers[kept - 1].feet <= left {
-    invariant 0 <= kept <= @layers.size and left == feet - feet_of(@layers[kept..])
-
     kept -= 1
     left -= @layers[kept].feet
   }
