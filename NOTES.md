@@ -6,6 +6,7 @@ The game's own `rules` page (src/guide.stet) gives the order of a year and its n
 - Both sides can see all buried seed, and it counts for nothing at the end.
 - Nobody covers a street where the sides are level, and nobody climbs from it.
 - Balconies and roofs stay with their holder when rain cuts the street down out of their reach.
+- A hoard with more than enough plants to fill the hill is shared evenly among all nine streets.
 - Plants that survive ash, floods or crowding are rounded down.
 - Seed can't be saved for next year. A side with no plant left still gets seed, which can ride the wind.
 - Seed with no street named is placed as the creeper would place it: blooms where streets are cheapest to win, and a hoard where water is likeliest. If no street is within reach, it rides the wind.

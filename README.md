@@ -50,5 +50,5 @@ so any of the first three lines is a first move:
 - Both sides' plans are checked by the same rule every year. That the creeper's always passes is
   tested.
 - Also tested: the sides fare the same if they trade moves in a mirror; the weather comes as often
-  as the forecast says; each street that flowers tells a memory; all that's printed; and that a mix
+  as the forecast says; each street that flowers tells a memory; the screens; and that a mix
   of the three ways does better than any one.

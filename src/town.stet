@@ -130,18 +130,19 @@ fn weather_street(
 }
 
 // Woken plants fill their own street, and the rest spill outward, filling the nearest streets
-// first. Those that can't be shared out evenly, or that the hill has no room for, stay where they
-// woke.
+// first. If there are enough to fill the hill, every street gets as many. Those that can't be
+// shared out evenly stay where they woke.
 fn spill(source: Street, plants: Size) -> [Size; street_count] {
   var shares: [Size; street_count] = [0; street_count], left = plants
+  fill = max(room, plants / street_count)
   for distance in 0..street_count {
     ring = Street.all.filter(street => street.distance(source) == distance)
     if ring.is_empty() { break }
 
-    share = min(left / ring.size, room)
+    share = min(left / ring.size, fill)
     for street in ring { shares[Int(street)] = share }
     left -= share * ring.size
-    if share < room { break }
+    if share < fill { break }
   }
 
   shares[Int(source)] += left
@@ -163,7 +164,7 @@ fn seedlings(wakings: [Waking]) -> [Tally; street_count] {
   arrivals
 }
 
-pub fn woken_in(wakings: [Waking], street: Street) -> Tally {
+fn woken_in(wakings: [Waking], street: Street) -> Tally {
   here = wakings.filter(waking => waking.street == street)
   Tally.by(side => here.sum(waking => waking.plants.of(side)))
 }

@@ -71,7 +71,7 @@ test "each side climbs when the ash is high enough" {
 expect spill(:drummers, 12) == [0, 0, 0, 12, 0, 0, 0, 0, 0]
 expect spill(:drummers, 26) == [4, 0, 0, 14, 4, 0, 4, 0, 0]
 expect spill(:drummers, 54) == [12, 2, 0, 12, 12, 2, 12, 2, 0]
-expect spill(:exchange, 200) == [12, 12, 12, 12, 104, 12, 12, 12, 12]
+expect spill(:exchange, 200) == [22, 22, 22, 22, 24, 22, 22, 22, 22]
 
 test "a spill neither makes nor loses plants" {
   plants = each(0..130)
@@ -91,7 +91,7 @@ test "one storm opens a hoard that's nine years old, and turns the whole hill ye
 
   // Flowers reach every street, though the creeper crowds them in the one where it put all its
   // seed.
-  expect town.flowers() == [12, 12, 12, 12, 12, 3, 12, 12, 12]
+  expect town.flowers() == [12, 12, 12, 12, 12, 5, 12, 12, 12]
   expect town.score() == Tally { flowers: 8, creeper: 1 }
 }
 
