@@ -35,6 +35,7 @@ so any of the first three lines is a first move:
 ## What's proved
 - A year adds one layer to each street, holding just the seed that was buried there that year, and
   cuts that year's rain from the top. Every layer that's left has its old place, year and seed.
+  Which streets get the deeper ash and the deeper cut is only tested.
 - Rain opens exactly the layers that it cuts right through. Turning their seed into plants, and
   spreading those, is only tested.
 - Your plan is accepted just when it uses all of your seed and stays within your reach, and a
