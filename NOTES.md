@@ -1,7 +1,19 @@
+# Notes
 
+## Rules that must always hold
+1. My buried seed stays exactly where I left it, in its own year's layer, until the rain reaches it.
+2. Rain wears layers away from the top only, and wakes all the seed that it uncovers and no other.
+3. The creeper plays by my rules, and knows no more than I do: neither the weather to come nor my move.
+4. The forecast is honest. The weather comes with just the odds that I was shown.
+5. Nobody sows more or less seed than they have, and a line that's refused costs me nothing.
+6. The game lasts twelve years, and whoever then covers most streets wins.
+7. Every street that flowers tells me a memory.
 
 ## Other rules
 The game's own `rules` page (src/guide.stet) gives the order of a year and its numbers. Beyond that:
+- A year is one season, so a game is twelve turns, and some ash falls in every one.
+- A street flowers when the flowers come to cover it, and not when a first stray plant appears.
+- If both sides cover as many streets at the end, it's a draw.
 - The flowers start in Drummers Yard and the creeper in Fiddlers Row, with six plants each.
 - Both sides can see all buried seed, and it counts for nothing at the end.
 - Nobody covers a street where the sides are level, and nobody climbs from it.
