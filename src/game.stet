@@ -57,13 +57,35 @@ pub fn Game.winner(self) -> Side? {
 // All that happened in one year.
 pub data Report { year: Year, plans: Plans, weather: Weather, events: Events }
 
+// `Town.pass_year` in a form that a claim can call.
+fn replayed(take town: Town, year: Year, plans: Plans, weather: Weather) -> (Town, Events) {
+  var after = town
+  events = after.pass_year(year, plans, weather)
+  (after, events)
+}
+
 // Plays one year, or fails with the reason that the flowers' plan is against the rules.
 pub fn Game.play(edit self, flowers: Plan) -> Report {
   require not @is_over()
   claim fails == (old @town.refusal(:flowers, flowers) is not none)
   claim if fails { identical(self, old self) } else { @years_played == old @years_played + 1 }
 
+  // The year that's told is the year that was played, with the plan that was given.
+  claim if succeeds {
+    result.year == @years_played and result.plans.flowers == flowers
+  }
+
+  claim if succeeds {
+    (@town, result.events) == replayed(old @town, result.year, result.plans, result.weather)
+  }
+
+  // Buried seed stays where it was left, until the rain that's told cuts down to it.
+  claim if succeeds {
+    @town.has_weathered_since(old @town, result.year, result.plans, result.weather)
+  }
+
   // The creeper goes only by what's on the screen.
+  claim @temperament == old @temperament
   claim if succeeds {
     result.plans.creeper
       == creeper.choose_plan(@temperament, :creeper, old @town, result.year, old @forecast)

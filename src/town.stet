@@ -94,7 +94,8 @@ spec fn has_weathered(
     creeper: plans.creeper.bury[Int(street)],
   }
 
-  sealed = before + [Layer { year, feet: weather.ash_on(street), seed }]
+  feet = if street.row == weather.wind { weather.ashfall.feet + 1 } else { weather.ashfall.feet }
+  sealed = before + [Layer { year, feet, seed }]
   cut = if layout.runs_through(weather.ghaut, street) {
     weather.rain.cut
   } else {
@@ -102,6 +103,26 @@ spec fn has_weathered(
   }
 
   is_worn_from(after, sealed) and feet_of(after) == max(feet_of(sealed) - cut, 0)
+}
+
+pub spec fn Town.has_weathered_since(
+  self,
+  before: Town,
+  year: Year,
+  plans: Plans,
+  weather: Weather,
+) -> Bool {
+  @layout == before.layout and every street: Street {
+    has_weathered(
+      @plots[Int(street)].ash.layers,
+      before.plots[Int(street)].ash.layers,
+      street,
+      @layout,
+      year,
+      plans,
+      weather,
+    )
+  }
 }
 
 // Blooms open, ash falls, the wind drops its seed on the ash, and then it rains.
@@ -171,17 +192,7 @@ fn woken_in(wakings: [Waking], street: Street) -> Tally {
 
 pub fn Town.pass_year(edit self, year: Year, plans: Plans, weather: Weather) -> Events {
   require Side.all.all(side => @refusal(side, plans.of(side)) is none)
-  claim every street: Street {
-    has_weathered(
-      @plots[Int(street)].ash.layers,
-      (old @plots)[Int(street)].ash.layers,
-      street,
-      @layout,
-      year,
-      plans,
-      weather,
-    )
-  }
+  claim @has_weathered_since(old self, year, plans, weather)
 
   var wakings = List<Waking>()
   for street in Street.all {
