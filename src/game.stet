@@ -5,7 +5,7 @@ import ./creeper { Temperament }
 import ./plan { Plan, Plans }
 import ./sides { Side }
 import ./streets { Layout }
-import ./town { Events, Town }
+import ./town { Events, Town, has_its_plants }
 import ./weather { Forecast, Weather }
 
 pub type Game {
@@ -82,6 +82,12 @@ pub fn Game.play(edit self, flowers: Plan) -> Report {
   // Buried seed stays where it was left, until the rain that's told cuts down to it.
   claim if succeeds {
     @town.has_weathered_since(old @town, result.year, result.plans, result.weather)
+  }
+
+  // All the seed that it uncovers wakes, and no other.
+  claim if succeeds {
+    @town.has_woken(result.events.wakings, old @town, result.year, result.plans, result.weather)
+      and every waking in result.events.wakings { has_its_plants(waking, result.year) }
   }
 
   // The creeper goes only by what's on the screen.

@@ -78,6 +78,23 @@ fn fresh_layer(street: Street, year: Year, plans: Plans, weather: Weather) -> La
   Layer { year, feet: weather.ash_on(street), seed }
 }
 
+// A street's layers once this year's ash has fallen on them.
+spec fn with_new_layer(
+  before: [Layer],
+  street: Street,
+  year: Year,
+  plans: Plans,
+  weather: Weather,
+) -> [Layer] {
+  seed = Tally {
+    flowers: plans.flowers.bury[Int(street)],
+    creeper: plans.creeper.bury[Int(street)],
+  }
+
+  feet = if street.row == weather.wind { weather.ashfall.feet + 1 } else { weather.ashfall.feet }
+  before + [Layer { year, feet, seed }]
+}
+
 // True if a street's layers are last year's and one new one, with just this year's rain cut from
 // the top.
 spec fn has_weathered(
@@ -89,13 +106,7 @@ spec fn has_weathered(
   plans: Plans,
   weather: Weather,
 ) -> Bool {
-  seed = Tally {
-    flowers: plans.flowers.bury[Int(street)],
-    creeper: plans.creeper.bury[Int(street)],
-  }
-
-  feet = if street.row == weather.wind { weather.ashfall.feet + 1 } else { weather.ashfall.feet }
-  sealed = before + [Layer { year, feet, seed }]
+  sealed = with_new_layer(before, street, year, plans, weather)
   cut = if layout.runs_through(weather.ghaut, street) {
     weather.rain.cut
   } else {
@@ -103,6 +114,37 @@ spec fn has_weathered(
   }
 
   is_worn_from(after, sealed) and feet_of(after) == max(feet_of(sealed) - cut, 0)
+}
+
+// True if the wakings are just the hoards whose layers have gone from each street, once each.
+pub spec fn Town.has_woken(
+  self,
+  wakings: [Waking],
+  before: Town,
+  year: Year,
+  plans: Plans,
+  weather: Weather,
+) -> Bool {
+  every street: Street {
+    sealed = with_new_layer(before.plots[Int(street)].ash.layers, street, year, plans, weather)
+    kept = @plots[Int(street)].ash.layers.size
+    kept <= sealed.size and layers_woken(wakings, street) == with_seed(sealed[kept..])
+  }
+}
+
+// A seed gives one plant, and two more for each year that it slept.
+pub spec fn has_its_plants(waking: Waking, year: Year) -> Bool {
+  each_seed = 1 + 2 * (year - waking.layer.year)
+  waking.plants.flowers == waking.layer.seed.flowers * each_seed
+    and waking.plants.creeper == waking.layer.seed.creeper * each_seed
+}
+
+spec fn layers_woken(wakings: [Waking], street: Street) -> [Layer] {
+  wakings.filter(waking => waking.street == street).map(waking => waking.layer)
+}
+
+spec fn with_seed(layers: [Layer]) -> [Layer] {
+  layers.filter(layer => layer.seed.flowers > 0 or layer.seed.creeper > 0)
 }
 
 pub spec fn Town.has_weathered_since(
@@ -136,6 +178,8 @@ fn weather_street(
   weather: Weather,
 ) -> List<Layer> {
   claim has_weathered(plot.ash.layers, old plot.ash.layers, street, layout, year, plans, weather)
+  claim result
+    == with_new_layer(old plot.ash.layers, street, year, plans, weather)[plot.ash.layers.size..]
 
   plot.grow(Tally.by(side => plans.of(side).bloom[Int(street)] * plants_per_bloom))
   plot.take_ash(fresh_layer(street, year, plans, weather))
@@ -148,6 +192,15 @@ fn weather_street(
   } else {
     plot.take_rain(weather.rain.wash, 0)
   }
+}
+
+fn wakings_from(opened: [Layer], street: Street, year: Year) -> List<Waking> {
+  claim result.map(waking => waking.layer) == with_seed(opened)
+  claim every waking in result { waking.street == street and has_its_plants(waking, year) }
+
+  opened
+    .filter(layer => layer.seed.total() > 0)
+    .map(layer => Waking { street, layer, plants: plants_woken(layer, year) })
 }
 
 // Woken plants fill their own street, and the rest spill outward, filling the nearest streets
@@ -190,20 +243,50 @@ fn woken_in(wakings: [Waking], street: Street) -> Tally {
   Tally.by(side => here.sum(waking => waking.plants.of(side)))
 }
 
-pub fn Town.pass_year(edit self, year: Year, plans: Plans, weather: Weather) -> Events {
-  require Side.all.all(side => @refusal(side, plans.of(side)) is none)
+// Lets the year's weather fall on every street, and returns the hoards that it woke.
+fn Town.take_weather(edit self, year: Year, plans: Plans, weather: Weather) -> List<Waking> {
   claim @has_weathered_since(old self, year, plans, weather)
+  claim @has_woken(result, old self, year, plans, weather)
+  claim every waking in result { has_its_plants(waking, year) }
 
   var wakings = List<Waking>()
-  for street in Street.all {
-    for layer in weather_street(edit @plots[Int(street)], street, @layout, year, plans, weather) {
-      if layer.seed.total() > 0 {
-        wakings.push(Waking { street, layer, plants: plants_woken(layer, year) })
+  for at, street in Street.all {
+    invariant every waking in wakings { Int(waking.street) < at and has_its_plants(waking, year) }
+    invariant every other: Street {
+      before = (old @plots)[Int(other)].ash.layers
+      after = @plots[Int(other)].ash.layers
+      if Int(other) < at {
+        has_weathered(after, before, other, @layout, year, plans, weather)
+          and layers_woken(wakings, other)
+            == with_seed(with_new_layer(before, other, year, plans, weather)[after.size..])
+      } else {
+        after == before and layers_woken(wakings, other).is_empty()
       }
     }
+
+    opened = weather_street(edit @plots[Int(street)], street, @layout, year, plans, weather)
+    woken = wakings_from(opened, street, year)
+    prove every other: Street {
+      layers_woken(wakings + woken, other)
+        == layers_woken(wakings, other) + layers_woken(woken, other)
+    }
+
+    prove layers_woken(woken, street) == with_seed(opened)
+    prove every other: Street {
+      if other != street { layers_woken(woken, other).is_empty() }
+    }
+
+    wakings += woken
   }
 
-  arrivals = seedlings(wakings)
+  wakings
+}
+
+// Plants the seedlings and settles every street. Returns the perches that changed hands.
+fn Town.settle(edit self, arrivals: [Tally; street_count]) -> List<Climb> {
+  claim @layout == old @layout
+  claim every at, plot in @plots { plot.ash.layers == (old @plots)[at].ash.layers }
+
   var climbs = List<Climb>()
   for street in Street.all {
     @plots[Int(street)].grow(arrivals[Int(street)])
@@ -212,5 +295,16 @@ pub fn Town.pass_year(edit self, year: Year, plans: Plans, weather: Weather) -> 
     }
   }
 
+  climbs
+}
+
+pub fn Town.pass_year(edit self, year: Year, plans: Plans, weather: Weather) -> Events {
+  require Side.all.all(side => @refusal(side, plans.of(side)) is none)
+  claim @has_weathered_since(old self, year, plans, weather)
+  claim @has_woken(result.wakings, old self, year, plans, weather)
+  claim every waking in result.wakings { has_its_plants(waking, year) }
+
+  wakings = @take_weather(year, plans, weather)
+  climbs = @settle(seedlings(wakings))
   Events { wakings, climbs }
 }
