@@ -207,14 +207,56 @@ fn wakings_from(opened: [Layer], street: Street, year: Year) -> List<Waking> {
 // first. If there are enough to fill the hill, every street gets as many. Those that can't be
 // shared out evenly stay where they woke.
 fn spill(source: Street, plants: Size) -> [Size; street_count] {
+  claim result.sum() == plants
+
+  // No plant passes a street that has less than its fill.
+  claim every near: Street {
+    every far: Street {
+      if near.distance(source) < far.distance(source) and result[Int(far)] > 0 {
+        result[Int(near)] >= 12
+      }
+    }
+  }
+
+  // A hoard that can fill the hill is shared evenly.
+  claim if plants >= 9 * 12 {
+    every street: Street { result[Int(street)] >= plants / 9 }
+  }
+
   var shares: [Size; street_count] = [0; street_count], left = plants
   fill = max(room, plants / street_count)
   for distance in 0..street_count {
+    invariant shares.sum() + left == plants
+    invariant left + fill * Street.all.count(street => street.distance(source) < distance) == plants
+    invariant every street: Street {
+      shares[Int(street)] == if street.distance(source) < distance { fill } else { 0 }
+    }
+
     ring = Street.all.filter(street => street.distance(source) == distance)
+    spec nearer = Street.all.count(street => street.distance(source) < distance)
+    prove nearer + ring.size == Street.all.count(street => street.distance(source) < distance + 1)
+    prove nearer + ring.size <= 9
+    prove if ring.is_empty() {
+      every street: Street { street.distance(source) < distance }
+    } by {
+      cases source
+    }
+
     if ring.is_empty() { break }
+    prove if plants >= 9 * 12 { left >= fill * ring.size }
 
     share = min(left / ring.size, fill)
-    for street in ring { shares[Int(street)] = share }
+    spec before = shares
+    for at, street in ring {
+      invariant every other: Street {
+        shares[Int(other)] == if ring[..at].has(other) { share } else { before[Int(other)] }
+      }
+
+      invariant shares.sum() == before.sum() + share * at
+
+      shares[Int(street)] = share
+    }
+
     left -= share * ring.size
     if share < fill { break }
   }
@@ -225,12 +267,26 @@ fn spill(source: Street, plants: Size) -> [Size; street_count] {
 
 // The plants that each street gains from all that woke on the hill.
 fn seedlings(wakings: [Waking]) -> [Tally; street_count] {
+  claim result.sum(arrival => arrival.flowers) == wakings.sum(waking => waking.plants.flowers)
+  claim result.sum(arrival => arrival.creeper) == wakings.sum(waking => waking.plants.creeper)
+
   var arrivals = [Tally {}; street_count]
-  for source in Street.all {
+  for done, source in Street.all {
+    invariant arrivals.sum(arrival => arrival.flowers)
+      == wakings.sum(waking => if Int(waking.street) < done { waking.plants.flowers } else { 0 })
+    invariant arrivals.sum(arrival => arrival.creeper)
+      == wakings.sum(waking => if Int(waking.street) < done { waking.plants.creeper } else { 0 })
+
     woken = woken_in(wakings, source)
     flowers = spill(source, woken.flowers)
     creeper = spill(source, woken.creeper)
+    spec before = arrivals
     for at, edit arrival in arrivals {
+      invariant arrivals.sum(each => each.flowers)
+        == before.sum(each => each.flowers) + flowers[..at].sum()
+      invariant arrivals.sum(each => each.creeper)
+        == before.sum(each => each.creeper) + creeper[..at].sum()
+
       arrival = arrival.plus(Tally { flowers: flowers[at], creeper: creeper[at] })
     }
   }
@@ -239,6 +295,11 @@ fn seedlings(wakings: [Waking]) -> [Tally; street_count] {
 }
 
 fn woken_in(wakings: [Waking], street: Street) -> Tally {
+  claim result.flowers
+    == wakings.sum(waking => if waking.street == street { waking.plants.flowers } else { 0 })
+  claim result.creeper
+    == wakings.sum(waking => if waking.street == street { waking.plants.creeper } else { 0 })
+
   here = wakings.filter(waking => waking.street == street)
   Tally.by(side => here.sum(waking => waking.plants.of(side)))
 }
