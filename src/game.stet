@@ -40,15 +40,11 @@ pub fn Game.year(self) -> Year {
   @years_played + 1
 }
 
-spec fn streets_covered(town: Town, side: Side) -> Int {
-  town.plots.count(plot => plot.cover().of(side) > plot.cover().of(side.rival()))
-}
-
 // Returns the side that covers more streets, or none for a draw.
 pub fn Game.winner(self) -> Side? {
   require @is_over()
   claim every side: Side {
-    (result == side) == (streets_covered(@town, side) > streets_covered(@town, side.rival()))
+    (result == side) == (@town.streets_covered(side) > @town.streets_covered(side.rival()))
   }
 
   @town.score().leader()
@@ -67,7 +63,7 @@ fn replayed(take town: Town, year: Year, plans: Plans, weather: Weather) -> (Tow
 // Plays one year, or fails with the reason that the flowers' plan is against the rules.
 pub fn Game.play(edit self, flowers: Plan) -> Report {
   require not @is_over()
-  claim fails == (old @town.refusal(:flowers, flowers) is not none)
+  claim succeeds == (old @town).allows(:flowers, flowers)
   claim if fails { identical(self, old self) } else { @years_played == old @years_played + 1 }
 
   // The year that's told is the year that was played, with the plan that was given.

@@ -40,8 +40,27 @@ pub fn Plot.cover(self) -> Tally {
   })
 }
 
+spec fn perch_lead(holder: Side?, worth: Int) -> Int {
+  match holder {
+    some(:flowers) => worth
+    some(:creeper) => -worth
+    none => 0
+  }
+}
+
+// True if the side has more plants than its rival, where balconies count as two and roofs as four.
+pub spec fn Plot.is_covered_by(self, side: Side) -> Bool {
+  flowers_lead =
+    @plants.flowers - @plants.creeper + perch_lead(@balconies, 2) + perch_lead(@roofs, 4)
+  if side is :flowers { flowers_lead > 0 } else { flowers_lead < 0 }
+}
+
 // The side that covers the street, if either does.
-pub fn Plot.holder(self) -> Side? { @cover().leader() }
+pub fn Plot.holder(self) -> Side? {
+  claim every side: Side { (result == side) == @is_covered_by(side) }
+
+  @cover().leader()
+}
 
 pub fn Plot.grow(edit self, plants: Tally) { @plants = @plants.plus(plants) }
 

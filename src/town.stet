@@ -34,26 +34,58 @@ pub fn Town.streets_of(self, side: Side) -> List<Street> {
 
 // How many streets each side covers.
 pub fn Town.score(self) -> Tally {
+  claim result.flowers == @streets_covered(:flowers)
+    and result.creeper == @streets_covered(:creeper)
+
   Tally.by(side => @plots.count(plot => plot.holder() == side))
 }
 
-pub fn Town.seed(self, side: Side) -> Size { base_seed + @score().of(side) }
+pub spec fn Town.streets_covered(self, side: Side) -> Int {
+  @plots.count(plot => plot.is_covered_by(side))
+}
+
+pub fn Town.seed(self, side: Side) -> Size {
+  claim result == 9 + @streets_covered(side)
+
+  base_seed + @score().of(side)
+}
 
 fn Town.grows(self, side: Side, street: Street) -> Bool { @plot(street).cover().of(side) > 0 }
 
+// True if two streets are the same, or one step up, down or across from each other.
+spec fn are_neighbours(a: Street, b: Street) -> Bool {
+  (a.row == b.row and -1 <= a.column - b.column <= 1)
+    or (a.column == b.column and (a.row == :middle or b.row == :middle))
+}
+
+// A balcony or a roof is as good to sow from as the street below it.
+pub spec fn Town.is_within_reach(self, side: Side, street: Street) -> Bool {
+  any near in Street.all {
+    plot = @plots[Int(near)]
+    are_neighbours(near, street)
+      and (plot.plants.of(side) > 0 or plot.balconies == side or plot.roofs == side)
+  }
+}
+
 // A side can bloom or bury in a street where it grows, or in one that's a step away.
 pub fn Town.reaches(self, side: Side, street: Street) -> Bool {
+  claim result == @is_within_reach(side, street)
+
   Street.all.any(near => near.distance(street) <= 1 and @grows(side, near))
 }
 
 pub type Refusal = wrong_total(sown: Size, held: Size) | out_of_reach(Street)
 
 // A side has to use all of its seed, and can only bloom or bury within its reach.
+pub spec fn Town.allows(self, side: Side, plan: Plan) -> Bool {
+  plan.bloom.sum() + plan.wind + plan.bury.sum() == 9 + @streets_covered(side)
+    and every street: Street {
+      if plan.bloom[Int(street)] + plan.bury[Int(street)] > 0 { @is_within_reach(side, street) }
+    }
+}
+
 pub fn Town.refusal(self, side: Side, plan: Plan) -> Refusal? {
-  claim (result is none)
-    == (plan.total() == @seed(side) and every street in Street.all {
-      if plan.sows(street) { @reaches(side, street) }
-    })
+  claim (result is none) == @allows(side, plan)
 
   if Street.all.first_where(street => plan.sows(street) and not @reaches(side, street))
       is some(bare) {

@@ -37,6 +37,17 @@ test "a plan has to use all the seed, in streets within its side's reach" {
   expect town.refusal(side, home_plan(town, side.rival())) == :out_of_reach(home(side.rival()))
 }
 
+test "a side that has only a perch left in a street can sow from it" {
+  side = each(Side.all)
+  var plots = [Plot {}; street_count]
+  plots[Int(Street.bell)] = each(Plot { balconies: side }, Plot { roofs: side })
+  town = Town { layout: :straight, plots }
+  expect Street.all.filter(street => town.reaches(side, street))
+    == [:almond, :bell, :cistern, :exchange]
+  expect not Street.all.any(street => town.reaches(side.rival(), street))
+  expect town.seed(side) == 10 and town.seed(side.rival()) == 9
+}
+
 test "blooms meet the ash, and windborne seed lands on top of it" {
   var town = Town(:straight)
   _ = town.pass_at_home(1, :dry, buried: 2, wind: 5)
