@@ -21,6 +21,8 @@ pub fn choose_plan(
   year: Year,
   forecast: Forecast,
 ) -> Plan {
+  claim town.allows(side, result)
+
   seed = town.seed(side)
   buried = seed * temperament.buries[Int(era_of(year))] / 100
 

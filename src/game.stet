@@ -55,6 +55,8 @@ pub data Report { year: Year, plans: Plans, weather: Weather, events: Events }
 
 // `Town.pass_year` in a form that a claim can call.
 fn replayed(take town: Town, year: Year, plans: Plans, weather: Weather) -> (Town, Events) {
+  proved require town.allows(:flowers, plans.flowers) and town.allows(:creeper, plans.creeper)
+
   var after = town
   events = after.pass_year(year, plans, weather)
   (after, events)
@@ -86,7 +88,8 @@ pub fn Game.play(edit self, flowers: Plan) -> Report {
       and every waking in result.events.wakings { has_its_plants(waking, result.year) }
   }
 
-  // The creeper goes only by what's on the screen.
+  // The creeper plays by the same rules, and goes only by what's on the screen.
+  claim if succeeds { (old @town).allows(:creeper, result.plans.creeper) }
   claim @temperament == old @temperament
   claim if succeeds {
     result.plans.creeper

@@ -12,6 +12,8 @@ pub data Plan {
   bury: [Size; street_count] = [0; street_count],
 }
 
+pub spec fn Plan.seeds_sown(self) -> Int { @bloom.sum() + @wind + @bury.sum() }
+
 pub fn Plan.total(self) -> Size { @bloom.sum() + @wind + @bury.sum() }
 
 pub fn Plan.sows(self, street: Street) -> Bool { @bloom[Int(street)] > 0 or @bury[Int(street)] > 0 }

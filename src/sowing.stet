@@ -8,6 +8,8 @@ import ./town { Town }
 import ./weather { Ashfall, Forecast, Rain }
 
 fn within_reach(town: Town, side: Side) -> List<Street> {
+  claim every street in result { town.is_within_reach(side, street) }
+
   Street.all
     .filter(street => town.reaches(side, street))
     .sorted_by(street => street.distance(home(side)))
@@ -42,12 +44,24 @@ fn price(town: Town, side: Side, street: Street, forecast: Forecast) -> Size {
   max(seeds.to_int() else panic("a price is finite"), 0)
 }
 
+// True if `after` is `before` with so many more seeds, none of them out of the side's reach.
+pub spec fn has_added(after: Plan, before: Plan, seeds: Int, town: Town, side: Side) -> Bool {
+  after.seeds_sown() == before.seeds_sown() + seeds and every street: Street {
+    town.is_within_reach(side, street)
+      or (after.bloom[Int(street)] == before.bloom[Int(street)]
+        and after.bury[Int(street)] == before.bury[Int(street)])
+  }
+}
+
 // Pays for the cheapest streets first, counting what the plan has put there, and shares what's left
 // among those. If no street is within reach, the seed rides the wind.
 pub fn add_blooms(edit plan: Plan, seeds: Size, town: Town, side: Side, forecast: Forecast) {
+  claim has_added(plan, old plan, seeds, town, side)
+
   offers = within_reach(town, side)
     .map(street => (street, max(price(town, side, street, forecast) - plan.bloom[Int(street)], 0)))
     .sorted_by(((_, cost)) => cost)
+  prove every offer in offers { town.is_within_reach(side, offer.0) }
   if offers.is_empty() {
     plan.wind += seeds
     return
@@ -55,6 +69,8 @@ pub fn add_blooms(edit plan: Plan, seeds: Size, town: Town, side: Side, forecast
 
   var left = seeds, bought = 0
   for (street, cost) in offers {
+    invariant left >= 0 and has_added(plan, old plan, seeds - left, town, side)
+
     if cost > left { break }
     plan.bloom[Int(street)] += cost
     left -= cost
@@ -63,7 +79,16 @@ pub fn add_blooms(edit plan: Plan, seeds: Size, town: Town, side: Side, forecast
 
   // The dearest of them are the most contested, so they're topped up first.
   chosen = offers.first_items(max(bought, 1)).reversed()
+  prove every offer in chosen { town.is_within_reach(side, offer.0) }
   for place, (street, _) in chosen {
+    invariant has_added(
+      plan,
+      old plan,
+      seeds - left + place * (left / chosen.size) + min(place, left % chosen.size),
+      town,
+      side,
+    )
+
     plan.bloom[Int(street)] += left / chosen.size + if place < left % chosen.size { 1 } else { 0 }
   }
 }
@@ -71,6 +96,8 @@ pub fn add_blooms(edit plan: Plan, seeds: Size, town: Town, side: Side, forecast
 // Buries the seed in the street where water is likeliest.
 // If no street is within reach, the seed rides the wind.
 pub fn add_hoard(edit plan: Plan, seeds: Size, town: Town, side: Side, forecast: Forecast) {
+  claim has_added(plan, old plan, seeds, town, side)
+
   wettest = within_reach(town, side).min_by(street => -forecast.water_percent(town.layout, street))
   if wettest is some(street) { plan.bury[Int(street)] += seeds } else { plan.wind += seeds }
 }

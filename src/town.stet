@@ -78,10 +78,9 @@ pub type Refusal = wrong_total(sown: Size, held: Size) | out_of_reach(Street)
 
 // A side has to use all of its seed, and can only bloom or bury within its reach.
 pub spec fn Town.allows(self, side: Side, plan: Plan) -> Bool {
-  plan.bloom.sum() + plan.wind + plan.bury.sum() == 9 + @streets_covered(side)
-    and every street: Street {
-      if plan.bloom[Int(street)] + plan.bury[Int(street)] > 0 { @is_within_reach(side, street) }
-    }
+  plan.seeds_sown() == 9 + @streets_covered(side) and every street: Street {
+    if plan.bloom[Int(street)] + plan.bury[Int(street)] > 0 { @is_within_reach(side, street) }
+  }
 }
 
 pub fn Town.refusal(self, side: Side, plan: Plan) -> Refusal? {
@@ -393,6 +392,7 @@ fn Town.settle(edit self, arrivals: [Tally; street_count]) -> List<Climb> {
 
 pub fn Town.pass_year(edit self, year: Year, plans: Plans, weather: Weather) -> Events {
   require Side.all.all(side => @refusal(side, plans.of(side)) is none)
+  proved require @allows(:flowers, plans.flowers) and @allows(:creeper, plans.creeper)
   claim @has_weathered_since(old self, year, plans, weather)
   claim @has_woken(result.wakings, old self, year, plans, weather)
   claim every waking in result.wakings { has_its_plants(waking, year) }
