@@ -6,7 +6,7 @@ import ./plan { Plan, Plans }
 import ./sides { Side }
 import ./streets { Layout }
 import ./town { Events, Town, has_its_plants }
-import ./weather { Forecast, Weather }
+import ./weather { Forecast, Weather, next_rolls }
 
 pub type Game {
   pub readonly town: Town,
@@ -96,7 +96,8 @@ pub fn Game.play(edit self, flowers: Plan) -> Report {
       == creeper.choose_plan(@temperament, :creeper, old @town, result.year, old @forecast)
   }
 
-  // Nothing comes that the forecast on the screen ruled out.
+  // The weather is drawn from the forecast on the screen, and nothing comes that it ruled out.
+  claim if succeeds { (old @forecast).gives(result.weather, next_rolls(old @rng)) }
   claim if succeeds { (old @forecast).allows(result.weather) }
 
   if @town.refusal(:flowers, flowers) is some(refusal) { fail refusal }

@@ -1,4 +1,6 @@
 import ./sowing { add_blooms, add_hoard }
+import ./streets { Ghaut, Row }
+import ./weather { Ashfall, Odds, Rain }
 
 fn Game.plan_as(self, style: Temperament) -> Plan {
   creeper.choose_plan(style, :flowers, @town, @year(), @forecast)
@@ -45,6 +47,66 @@ test "the weather doesn't depend on how either side plays" (number: u32, style: 
     expect game.forecast == other.forecast
     expect game.play(game.plan_as(style)).weather == other.play(other.all_wind()).weather
   }
+}
+
+// How far a run of bets is from what the forecast promised, and how far luck alone would take it.
+data Winnings { surplus: F64 = 0.0, variance: F64 = 0.0 }
+
+// Bets on every outcome of one line, and keeps an account for each clue that a player could go by.
+fn bet<T: Equal + Shown>(
+  edit accounts: Map<Text, Winnings>,
+  odds: Odds<T>,
+  outcomes: [T],
+  came: T,
+  clues: [Text],
+) {
+  for outcome in outcomes {
+    percent = odds.percent(outcome)
+    chance = F64(percent) / 100.0
+    for clue in clues + ["at {percent}%"] {
+      edit winnings = accounts.get_or_insert("{outcome} {clue}", Winnings {})
+      winnings.surplus += (if came == outcome { 1.0 } else { 0.0 }) - chance
+      winnings.variance += chance * (1.0 - chance)
+    }
+  }
+}
+
+test "in real games, neither the year nor the weather before it helps to beat the forecast" {
+  var accounts = Map<Text, Winnings>()
+  for number in 0..1000 {
+    var game = Game(u32(number)), last_rain = "at first"
+    while not game.is_over() {
+      shown = game.forecast
+      report = game.play(game.all_wind())
+      came = report.weather
+      clues: List<Text> = ["in year {report.year}", last_rain]
+      bet(edit accounts, shown.ashfall, Ashfall.all, came.ashfall, clues)
+      bet(edit accounts, shown.wind, Row.all, came.wind, clues)
+      bet(edit accounts, shown.rain, Rain.all, came.rain, clues + ["down {came.ghaut}"])
+      bet(edit accounts, shown.ghaut, Ghaut.all, came.ghaut, clues)
+      last_rain = "after {came.rain} down {came.ghaut}"
+    }
+  }
+
+  // The games are always the same, and honest odds stay within five standard deviations.
+  expect accounts.filter((_, won) => won.surplus.abs() > 5.0 * won.variance.sqrt()).is_empty()
+}
+
+test "ash is heaviest early, and hurricanes are rare until year 10 and then come one year in two" {
+  games = 500
+  var heavy = [0; 12], hurricane = [0; 12]
+  for number in 0..games {
+    var game = Game(u32(number))
+    for index in 0..12 {
+      heavy[index] += game.forecast.ashfall.percent(Ashfall.heavy)
+      hurricane[index] += game.forecast.rain.percent(Rain.hurricane)
+      _ = game.play(game.all_wind())
+    }
+  }
+
+  expect heavy[..4].all(total => total / games > 30) and heavy[4..].all(total => total / games < 30)
+  expect hurricane[..9].all(total => total / games < 10)
+  expect hurricane[9..].all(total => 45 <= total / games <= 55)
 }
 
 // Counts the wins in 200 games, for a player who buries a percentage of the seed until some year,

@@ -38,6 +38,8 @@ const ticket_count = 10
 pub type Odds<T> { tickets: List<T> } where tickets.size == ticket_count
 
 pub fn Odds.percent<T: Equal>(self, outcome: T) -> Size {
+  claim result * @tickets.size == 100 * @tickets.count(ticket => ticket == outcome)
+
   @tickets.count(ticket => ticket == outcome) * (100 / ticket_count)
 }
 
@@ -88,8 +90,24 @@ pub spec fn Forecast.allows(self, weather: Weather) -> Bool {
     and @ghaut.percent(weather.ghaut) > 0
 }
 
+// The next four rolls of a ten-sided die, for claims to name.
+pub fn next_rolls(rng: Rng) -> [Int; 4] {
+  var dice = copy rng
+  [dice.below(10), dice.below(10), dice.below(10), dice.below(10)]
+}
+
+// True if each line of the weather is the ticket that a roll of its own picked. So the odds of two
+// things together, such as a storm down one ghaut, are the product of those that are shown.
+pub spec fn Forecast.gives(self, weather: Weather, rolls: [Int; 4]) -> Bool {
+  @ashfall.tickets.get(rolls[0]) == weather.ashfall
+    and @wind.tickets.get(rolls[1]) == weather.wind
+    and @rain.tickets.get(rolls[2]) == weather.rain
+    and @ghaut.tickets.get(rolls[3]) == weather.ghaut
+}
+
 pub fn Forecast.draw(self, edit rng: Rng) -> Weather {
   claim @allows(result)
+  claim @gives(result, next_rolls(old rng))
 
   ashfall = @ashfall.draw(edit rng)
   wind = @wind.draw(edit rng)

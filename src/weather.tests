@@ -16,6 +16,24 @@ test "the weather comes as often as the forecast says" {
   expect_frequencies(forecast.ghaut, Ghaut.all, drawn.map(weather => weather.ghaut))
 }
 
+// Odds with two outcomes that are as likely as each other, so that any link between lines shows.
+fn evens<T: Copy>(first: T, second: T) -> Odds<T> {
+  Odds { tickets: List.filled(5, first) + List.filled(5, second) }
+}
+
+test "no line of the forecast sways another, so a storm is as likely down either ghaut" {
+  forecast = Forecast {
+    ashfall: evens(Ashfall.light, Ashfall.heavy),
+    wind: evens(Row.upper, Row.lower),
+    rain: evens(Rain.dry, Rain.storm),
+    ghaut: evens(Ghaut.left, Ghaut.right),
+  }
+
+  var rng = random.new(1), times = Map<Weather, Int>()
+  for _ in 0..16_000 { times.increment(forecast.draw(edit rng)) }
+  expect times.size == 16 and times.all((_, count) => 880 <= count <= 1120)
+}
+
 test "a ghaut's odds move by at most ten points a year" (seed: u32, year: Year, ghaut: Ghaut) {
   var rng = random.new(seed)
   first = Forecast.first(edit rng)
