@@ -1,3 +1,4 @@
+import ./model { Hill }
 import ./sowing { add_blooms, add_hoard }
 import ./streets { Ghaut, Row }
 import ./weather { Ashfall, Odds, Rain }
@@ -20,6 +21,22 @@ test "a game lasts twelve years, and the creeper never breaks a rule" (
   }
 
   expect game.is_over()
+}
+
+test "a plain hill that's given each year's report ends up as the game does" (
+  number: u32,
+  styles: [Temperament; 12],
+) {
+  var game = Game(number)
+  var hill = Hill(game.town.layout)
+  for style in styles {
+    report = game.play(game.plan_as(style))
+    hill.pass_year(report.year, report.plans, report.weather)
+    hill.expect_to_match(game.town)
+  }
+
+  expect (game.winner() == :flowers) == (hill.covered(:flowers) > hill.covered(:creeper))
+  expect (game.winner() == :creeper) == (hill.covered(:creeper) > hill.covered(:flowers))
 }
 
 test "a refused plan changes nothing" (number: u32) {

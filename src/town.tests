@@ -1,3 +1,4 @@
+import ./model { Hill }
 import ./streets { Ghaut }
 import ./weather { Rain }
 
@@ -200,4 +201,59 @@ test "each hoard is still where it was left, or woke there just once" (
   }
 
   expect found.sorted_by(((street, year, _)) => (year, Int(street))) == buried
+}
+
+test "any twelve years go as they do on a plain hill, and each climb is reported" (
+  layout: Layout,
+  seasons: [Season; 12],
+) {
+  var town = Town(layout), hill = Hill(layout)
+  hill.expect_to_match(town)
+  for index, season in seasons {
+    before = town
+    plans = season.plans(town)
+    events = town.pass_year(index + 1, plans, season.weather)
+    hill.pass_year(index + 1, plans, season.weather)
+    hill.expect_to_match(town)
+
+    var climbs = List<Climb>()
+    for street in Street.all {
+      for perch in Perch.all {
+        holder = town.plot(street).holder_of(perch)
+        if holder is not none and holder != before.plot(street).holder_of(perch) {
+          climbs.push(Climb { street, perch })
+        }
+      }
+    }
+
+    expect events.climbs == climbs
+  }
+}
+
+// Buries so much in the middle of the hill, and blooms the rest at home.
+fn hoarding(town: Town, side: Side, buried: Size) -> Plan {
+  var plan = Plan {}
+  plan.bury[Int(Street.exchange)] = buried
+  plan.bloom[Int(home(side))] = town.seed(side) - buried
+  plan
+}
+
+// Generated weather seldom lets a hoard grow great. Here both sides hoard until one hurricane, and
+// the smaller hoard gets its share of every street only if neither spill is cut short.
+test "great hoards crowd each other as they do on a plain hill" {
+  last = each(2..=12)
+  creeper_buries = each(1, 4, 9)
+  var town = Town(:hourglass), hill = Hill(:hourglass)
+  for year in 1..=last {
+    plans = Plans {
+      flowers: hoarding(town, :flowers, 9),
+      creeper: hoarding(town, :creeper, creeper_buries),
+    }
+
+    rain = if year == last { Rain.hurricane } else { Rain.dry }
+    weather = Weather { ashfall: :light, wind: :middle, rain, ghaut: :left }
+    _ = town.pass_year(year, plans, weather)
+    hill.pass_year(year, plans, weather)
+    hill.expect_to_match(town)
+  }
 }
