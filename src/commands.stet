@@ -111,6 +111,16 @@ fn Amount.or_rest(self, rest: Size) -> Size {
 // Seed with no street named is placed by the same rules of thumb as the creeper's.
 // The plan may still be against the rules, which is for the game to say.
 pub fn make_plan(shares: [Share], town: Town, forecast: Forecast) -> Plan {
+  // No seed is lost or made up on the way.
+  claim if succeeds {
+    result.seeds_sown()
+      == if shares.any(share => share.amount is :rest) {
+        town.seed(:flowers)
+      } else {
+        shares.sum(share => share.amount.or_rest(0))
+      }
+  }
+
   rests = shares.count(share => share.amount is :rest)
   if rests > 1 { fail Mistake.two_rests }
 
@@ -118,7 +128,11 @@ pub fn make_plan(shares: [Share], town: Town, forecast: Forecast) -> Plan {
   if rests == 1 and spare < 0 { fail Mistake.overspent }
 
   var plan = Plan {}, loose_blooms = 0
-  for share in shares {
+  for at, share in shares {
+    invariant plan.seeds_sown() + loose_blooms
+      == shares[..at].sum(each => each.amount.or_rest(0))
+        + max(spare, 0) * shares[..at].count(each => each.amount is :rest)
+
     seeds = share.amount.or_rest(max(spare, 0))
     match (share.way, share.street) {
       (:wind, _) => plan.wind += seeds

@@ -45,6 +45,23 @@ test "an order's seed is neither lost nor moved to another use" (
   expect plan.bury.sum() == bury and plan.bury[Int(street)] == bury
 }
 
+data Order { way: Way, seeds: u8, street: Street }
+
+test "a long order puts each share just where it says" (first: Order, others: List<Order>) {
+  var line = "", wanted = Plan {}
+  for order in [first] + others {
+    line += "{order.way} {order.seeds} "
+    if order.way is not :wind { line += "in {order.street.title}, " }
+    match order.way {
+      :bloom => wanted.bloom[Int(order.street)] += order.seeds
+      :wind => wanted.wind += order.seeds
+      :bury => wanted.bury[Int(order.street)] += order.seeds
+    }
+  }
+
+  expect plan_for(line) == wanted
+}
+
 test "any line is either read or refused" (line: Text) {
   _ = parse(line) catch _ { :map }
 }

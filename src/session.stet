@@ -4,6 +4,7 @@ import ./board
 import ./commands { Mistake, Share }
 import ./game { Game }
 import ./guide
+import ./plan { Plan }
 import ./prose { listed, paragraph }
 import ./story
 import ./streets { Street }
@@ -52,6 +53,8 @@ fn Session.what_comes_next(self) -> Text {
 
 // Tells a memory of each street that the flowers cover now, and didn't before.
 fn Session.remember(edit self, covered_before: [Street]) -> Text {
+  claim identical(@game, old @game)
+
   var text = ""
   for street in @game.town.streets_of(:flowers) {
     if covered_before.has(street) { continue }
@@ -106,8 +109,21 @@ fn explain(refusal: Refusal) -> Text {
   }
 }
 
+// The plan that a line asks for, if it's an order that can be read. This is for claims to name.
+fn Session.plan_in(self, line: Str) -> Plan? {
+  :sow(shares) = commands.parse(line) catch _ { return none } else return none
+  commands.make_plan(shares, @game.town, @game.forecast) catch _ { none }
+}
+
 pub fn Session.reply(edit self, line: Str) -> Text {
   require not @is_over()
+
+  // A legal order takes one year. Any other line costs nothing, not even a roll of the dice.
+  claim if (old self).plan_in(line) is some(plan) and (old @game).town.allows(:flowers, plan) {
+    @game.years_played == old @game.years_played + 1
+  } else {
+    identical(@game, old @game) and @flowerings == old @flowerings
+  }
 
   @obey(line) catch e {
     problem = match e {
