@@ -48,6 +48,24 @@ test "both sides' hoards are listed from the top down" {
     """
 }
 
+test "no hoard is left off a long list" {
+  var town = Town(:straight)
+  for year in 1..=5 {
+    var flowers = Plan {}, creeper = Plan { wind: town.seed(:creeper) }
+    flowers.bury[Int(Street.exchange)] = year
+    flowers.bloom[Int(Street.drummers)] = town.seed(:flowers) - year
+    weather = Weather { ashfall: :steady, wind: :upper, rain: :dry, ghaut: :left }
+    _ = town.pass_year(year, Plans { flowers, creeper }, weather)
+  }
+
+  expect hoards(town) == """
+    Buried seed, and how deep the rain must cut to wake it
+      E  2 ft: 5* (yr 5)         4 ft: 4* (yr 4)         6 ft: 3* (yr 3)
+         8 ft: 2* (yr 2)        10 ft: 1* (yr 1)
+
+    """
+}
+
 test "the forecast shows the odds of all that may come" {
   expect forecast_lines(some_forecast(), :diamond) == """
     Forecast
@@ -57,6 +75,32 @@ test "the forecast shows the odds of all that may come" {
       Water 20% down B-D-H, 40% down B-E-H, 40% down B-F-H
 
     """
+}
+
+fn expect_shown<T: Equal>(line: Str, odds: Odds<T>, outcomes: [T], names: [Str]) {
+  var entries = List<Text>()
+  for at, outcome in outcomes {
+    tickets = odds.tickets.count(ticket => ticket == outcome)
+    if tickets > 0 { entries.push("{tickets}0% {names[at]}") }
+  }
+
+  expect line[8..] == entries.join(", ")
+}
+
+test "any forecast shows ten percent for each ticket" (number: u32, year: Year) {
+  var rng = random.new(number)
+  forecast = Forecast.first(edit rng).next(year, edit rng)
+  [_, ash, wind, rain, water] = forecast_lines(forecast, :funnel).lines() else panic("five lines")
+  expect_shown(ash, forecast.ashfall, Ashfall.all, [
+    "light (1 ft)", "steady (2 ft)", "heavy (3 ft)",
+  ])
+  expect_shown(wind, forecast.wind, Row.all, [
+    "to the upper town", "to the middle town", "to the lower town",
+  ])
+  expect_shown(rain, forecast.rain, Rain.all, [
+    "dry", "showers (2 ft)", "storm (6 ft)", "hurricane (24 ft)",
+  ])
+  expect_shown(water, forecast.ghaut, Ghaut.all, ["down A-D-H", "down B-E-H", "down C-F-H"])
 }
 
 test "a street's details list every layer, even one with no seed" {

@@ -1,8 +1,15 @@
 import ./memories { memory }
+import ./town { Town }
 
 test "every street has memories of its own" {
   all = Street.all.flat_map(street => [0, 1, 2].map(time => copy memory(street, time)))
   expect Set.of(all).size == 27
+}
+
+test "a street starts its memories over after the third" {
+  street = each(Street.all)
+  times = each(0..10)
+  expect memory(street, times + 3) == memory(street, times)
 }
 
 test "the first street tells its memory as the game opens" {
@@ -26,7 +33,60 @@ test "a street tells its next memory just when the flowers come to cover it" {
       if has_flowered { told.increment(street) }
     }
 
+    lost = Street.all.filter(
+      street => before.plot(street).holder() == :flowers
+        and session.game.town.plot(street).holder() != :flowers
+    )
+    names = listed(lost.map(street => copy street.title))
+    expect reply.replace("\n  ", " ").contains("The yellow fades from {names}.")
+      == not lost.is_empty()
+
     has_turned = before.score().flowers < 9 and session.game.town.score().flowers == 9
     expect reply.contains("the whole hill is yellow") == has_turned
   }
+}
+
+// Every side has at least nine seeds, so any of these is a legal move.
+type Few = Int where 0 <= it <= 4
+data Order { wind: Few, bury: Few, street: Street }
+
+fn Order.line(self, town: Town) -> Text {
+  place = if town.reaches(:flowers, @street) { @street.letter } else { "" }
+  "rest {@wind} {@bury} {place}"
+}
+
+test "the screen tells the year that was played, and shows the hill and forecast that count" (
+  number: u32,
+  orders: [Order; 12],
+) {
+  var session = Session(Game(number)), twin = Game(number)
+  var screen = session.opening()
+  for order in orders {
+    score = twin.town.score()
+    expect screen.contains(
+      "== Year {twin.year()} of 12 ==  Streets: flowers {score.flowers}, creeper {score.creeper}\n"
+        + "{board.map(twin.town)}\n{board.hoards(twin.town)}"
+        + board.forecast_lines(twin.forecast, twin.town.layout)
+        + "You have {twin.town.seed(:flowers)} seeds"
+    )
+    expect session.reply(order.street.letter)
+      .starts_with(board.street_details(twin.town, order.street, twin.year(), twin.forecast))
+
+    line = order.line(twin.town)
+    plan = session.plan_in(line) else panic("the line is an order")
+    report = twin.play(plan)
+    screen = session.reply(line)
+    expect screen.starts_with("\n{story.year_told(report, twin.town)}")
+  }
+
+  expect screen.ends_with("{board.map(twin.town)}\n{story.ending(twin)}")
+}
+
+test "the prompt names the streets within reach, or the wind if there are none" {
+  var session = Session(Game(2))
+  expect session.opening().contains("You have 10 seeds, and can reach A, D, E and G.\n")
+  while not session.reply("0 0 rest")
+    .ends_with("You have 9 seeds, and no street to sow. Type 'wind all'.\n") {}
+  expect session.game.town.plots.all(plot => plot.cover().flowers == 0)
+  expect session.reply("wind all").starts_with("\nYou:     wind 9\n")
 }

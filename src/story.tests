@@ -1,6 +1,7 @@
 import ./creeper
 import ./plan { Plans }
-import ./weather { Rain }
+import ./streets { Ghaut, Row }
+import ./weather { Ashfall, Rain }
 
 test "a year's story has both moves, the weather, and all that woke or climbed" {
   var town = Town(:straight), told = ""
@@ -31,6 +32,29 @@ test "a year's story has both moves, the weather, and all that woke or climbed" 
       and to the roofs of Harbour Steps and Indigo Wharf.
 
     """
+}
+
+test "any weather is told as it came" {
+  weather = Weather {
+    ashfall: each(Ashfall.all),
+    wind: each(Row.all),
+    rain: each(Rain.all),
+    ghaut: each(Ghaut.all),
+  }
+
+  course = ["A-D-H", "B-E-H", "C-F-H"][Int(weather.ghaut)]
+  ash = ["A fine ash sifts down: 1", "Ash falls for weeks: 2", "Ash turns noon to dusk: 3"][Int(
+    weather.ashfall
+  )]
+  rain: Text = match weather.rain {
+    :dry => "The rains do not come."
+    :showers => "Showers trickle down {course}, and wear away up to 2 ft."
+    :storm => "A storm runs down {course}, and cuts up to 6 ft."
+    :hurricane => "A hurricane! The water roars down {course}, and cuts up to 24 ft."
+  }
+
+  expect weather_lines(weather, :funnel).replace("\n", " ")
+    == "{ash} ft, and a foot more in the {weather.wind.name} town, where the wind is blowing. {rain} "
 }
 
 test "the ending names the side that covers most streets" {
