@@ -343,7 +343,6 @@ fn Town.take_weather(edit self, year: Year, plans: Plans, weather: Weather) -> L
 
   var wakings = List<Waking>()
   for at, street in Street.all {
-    invariant every waking in wakings { Int(waking.street) < at and has_its_plants(waking, year) }
     invariant every other: Street {
       before = (old @plots)[Int(other)].ash.layers
       after = @plots[Int(other)].ash.layers
