@@ -2,10 +2,11 @@
 import random { Rng }
 import ./ash { Year, last_year }
 import ./creeper { Temperament }
+import ./hoards { has_its_plants }
 import ./plan { Plan, Plans }
 import ./sides { Side }
 import ./streets { Layout }
-import ./town { Events, Town, has_its_plants }
+import ./town { Events, Town }
 import ./weather { Forecast, Weather, next_rolls }
 
 pub type Game {

@@ -6,7 +6,7 @@ import ./plot { Perch, room }
 import ./prose { listed, paragraph, route }
 import ./sides { Side }
 import ./streets { Layout, Street }
-import ./town { Town, Waking }
+import ./town { Town }
 import ./weather { Weather }
 
 fn placements(seeds: [Size]) -> Text {
