@@ -66,6 +66,18 @@ test "the weather doesn't depend on how either side plays" (number: u32, style: 
   }
 }
 
+// A roll that made the forecast and then the weather too would give the weather away.
+test "no roll of the dice is used twice" (number: u32) {
+  var game = Game(number), dice = random.new(number)
+  _ = (dice.below(Layout.all.size), dice.below(Temperament.all.size))
+  var forecast = Forecast.first(edit dice)
+  for year in 1..=12 {
+    expect game.forecast == forecast
+    expect game.play(game.all_wind()).weather == forecast.draw(edit dice)
+    if year < 12 { forecast = forecast.next(year + 1, edit dice) }
+  }
+}
+
 // How far a run of bets is from what the forecast promised, and how far luck alone would take it.
 data Winnings { surplus: F64 = 0.0, variance: F64 = 0.0 }
 
@@ -88,7 +100,7 @@ fn bet<T: Equal + Shown>(
   }
 }
 
-test "in real games, neither the year nor the weather before it helps to beat the forecast" {
+test "in real games, no clue on the screen helps to beat the forecast" {
   var accounts = Map<Text, Winnings>()
   for number in 0..1000 {
     var game = Game(u32(number)), last_rain = "at first"
@@ -96,7 +108,11 @@ test "in real games, neither the year nor the weather before it helps to beat th
       shown = game.forecast
       report = game.play(game.all_wind())
       came = report.weather
-      clues: List<Text> = ["in year {report.year}", last_rain]
+      clues: List<Text> = [
+        "in year {report.year}",
+        last_rain,
+        "with heavy ash likely: {shown.ashfall.percent(Ashfall.heavy) >= 50}",
+      ]
       bet(edit accounts, shown.ashfall, Ashfall.all, came.ashfall, clues)
       bet(edit accounts, shown.wind, Row.all, came.wind, clues)
       bet(edit accounts, shown.rain, Rain.all, came.rain, clues + ["down {came.ghaut}"])
