@@ -38,6 +38,17 @@ test "the map shows each street's ash, plants and perches, and the ghauts betwee
     """
 }
 
+test "a street's numbers count the perches, and say who covers it" {
+  plot = Plot { plants: Tally { flowers: 3, creeper: 1 }, balconies: :flowers, roofs: :creeper }
+  expect plants_line(plot) == "***........# tied 5-5"
+  expect plants_line(Plot { ..plot, plants: Tally { flowers: 1 } }) == "*........... creeper 4-3"
+  expect plants_line(Plot { ..plot, plants: Tally { flowers: 3 } }) == "***......... yours 5-4"
+  expect perches_line(plot) == "balconies ** roofs ####"
+}
+
+// The creeper sees all buried seed, so the player has to as well.
+expect marks(Tally { flowers: 3, creeper: 2 }) == "3* 2#"
+
 test "both sides' hoards are listed from the top down" {
   expect hoards(Town(:diamond)) == ""
   expect hoards(town_after_three_years()) == """

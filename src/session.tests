@@ -19,7 +19,8 @@ test "the first street tells its memory as the game opens" {
 }
 
 test "a street tells its next memory just when the flowers come to cover it" {
-  var session = Session(Game(u32(each(0..40)))), told = Map<Street, Int>()
+  var session = Session(Game(u32(each(0..40))), pauses: each(false, true))
+  var told = Map<Street, Int>()
   _ = session.opening()
   told[:drummers] = 1
   while not session.is_over() {
@@ -85,8 +86,18 @@ test "the screen tells the year that was played, and shows the hill and forecast
 test "the prompt names the streets within reach, or the wind if there are none" {
   var session = Session(Game(2))
   expect session.opening().contains("You have 10 seeds, and can reach A, D, E and G.\n")
-  while not session.reply("0 0 rest")
-    .ends_with("You have 9 seeds, and no street to sow. Type 'wind all'.\n") {}
+  prompt = "You have 9 seeds, and no street to sow. Type 'wind all'.\n"
+  for _ in 1..12 {
+    if session.reply("0 0 rest").ends_with(prompt) { break }
+  }
+
   expect session.game.town.plots.all(plot => plot.cover().flowers == 0)
+  expect session.reply("map").ends_with(prompt)
   expect session.reply("wind all").starts_with("\nYou:     wind 9\n")
+}
+
+test "'layers' lists every street" {
+  var session = Session(Game(1))
+  _ = session.reply("4 3 3")
+  expect session.reply("layers").contains(session.details(each(Street.all)))
 }

@@ -34,6 +34,20 @@ test "a year's story has both moves, the weather, and all that woke or climbed" 
     """
 }
 
+test "the creeper's climbs are told too" {
+  var town = Town(:straight), told = ""
+  for year in 1..=2 {
+    var rival = Plan {}
+    rival.bloom[Int(Street.fiddlers)] = town.seed(:creeper)
+    plans = Plans { flowers: Plan { wind: town.seed(:flowers) }, creeper: rival }
+    weather = Weather { ashfall: :heavy, wind: :lower, rain: :dry, ghaut: :left }
+    events = town.pass_year(year, plans, weather)
+    told = year_told(Report { year, plans, weather, events }, town)
+  }
+
+  expect told.ends_with("# The creeper climbs to the balconies of Fiddlers Row.\n")
+}
+
 test "any weather is told as it came" {
   weather = Weather {
     ashfall: each(Ashfall.all),
@@ -57,16 +71,20 @@ test "any weather is told as it came" {
     == "{ash} ft, and a foot more in the {weather.wind.name} town, where the wind is blowing. {rain} "
 }
 
-test "the ending names the side that covers most streets" {
-  var game = Game(u32(each(0..30)))
+test "the ending names the side that covers most streets, and counts the seed that still sleeps" {
+  var game = Game(u32(each(0..30))), asleep = 0
   while not game.is_over() {
-    _ = game.play(creeper.choose_plan(:grasping, :flowers, game.town, game.year(), game.forecast))
+    plan = creeper.choose_plan(:grasping, :flowers, game.town, game.year(), game.forecast)
+    woken = game.play(plan).events.wakings.sum(waking => waking.layer.seed.flowers)
+    asleep += plan.bury.sum() - woken
   }
 
   yellow = Street.all.count(street => game.town.plot(street).holder() == :flowers)
   green = Street.all.count(street => game.town.plot(street).holder() == :creeper)
-  text = ending(game)
-  expect text.contains("The flowers win, {yellow} street") == (yellow > green)
-  expect text.contains("The creeper wins, {green} street") == (green > yellow)
-  expect text.contains("a draw, with {yellow} street") == (yellow == green)
+  text = ending(game).replace("\n", " ")
+  most = max(yellow, green).with_noun("street", "streets")
+  expect text.contains("The flowers win, {most} to {green}.") == (yellow > green)
+  expect text.contains("The creeper wins, {most} to {yellow}.") == (green > yellow)
+  expect text.contains("a draw, with {most} each.") == (yellow == green)
+  expect text.contains("Under the ash, {asleep} of your seeds") == (asleep > 0)
 }
