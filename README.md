@@ -33,23 +33,46 @@ so any of the first three lines is a first move:
     layers, map, rules, help, quit
 
 ## What's proved
-- A year adds one layer to each street, holding just the seed that was buried there that year, and
-  cuts that year's rain from the top. Every layer that's left has its old place, year and seed.
-  Which streets get the deeper ash and the deeper cut is only tested.
-- Rain opens exactly the layers that it cuts right through. Turning their seed into plants, and
-  spreading those, is only tested.
-- Your plan is accepted just when it uses all of your seed and stays within your reach, and a
-  refused plan changes nothing in the game. Working out your seed and your reach, and reading the
-  line that you typed, are only tested.
-- The creeper's move depends only on its temperament, the town, the year and the forecast.
-- No weather comes that the forecast gave no chance.
-- Crowding never changes who has more plants at street level.
-- Each accepted plan takes one year, the game is over after twelve, and the winner is the side
-  that has more plants in more streets.
+The numbers are those of the rules in NOTES.md. Each proof is about calls that return: that the game
+never crashes is only tested.
 
-## What's tested, or checked as it runs
-- Both sides' plans are checked by the same rule every year. That the creeper's always passes is
-  tested.
-- Also tested: the sides fare the same if they trade moves in a mirror; the weather comes as often
-  as the forecast says; each street that flowers tells a memory; the screens; and that a mix
-  of the three ways does better than any one.
+- **The year that's reported is the year that's played** (1, 2, 4), with your plan, the creeper's
+  and the weather. Putting that report into words is only tested.
+- **Buried seed stays put** (1, 2). A year adds one layer to each street, as deep as that year's ash
+  and holding just the seed that was buried there, and cuts that year's rain from the top. Every
+  layer that's left has its old place, year and seed. Which streets a ghaut runs through, and the
+  feet that each kind of weather stands for, are only tested.
+- **Rain wakes just the hoards that it cuts down to** (2), each once and in its own street, as one
+  plant a seed and two more for each year slept.
+- **A spill neither makes nor loses plants** (2), however great the hoard. None passes a street
+  that got fewer than twelve, and a hoard that can fill the hill gives each street a ninth, rounded
+  down. Measuring the way from street to street, and planting the shares there, are only tested.
+- **The creeper plays by your rules** (3, 5). Its plan always passes the same check as yours, and
+  depends only on its temperament, the town, the year and the forecast. That the screen shows you
+  those is only tested.
+- **The weather is drawn from the year's forecast** (4). Each line is ten tickets, a percentage is
+  its share of them, and each line gets a roll of its own. So nothing comes that had no chance.
+  That the rolls are fair and are never used again, and that the screen prints those percentages,
+  are only tested.
+- **Your plan is accepted just when it's legal** (5). It has to use nine seeds and one more for each
+  street that you cover, and bloom or bury only in or beside a street where you have a plant, a
+  balcony or a roof.
+- **A line that isn't a legal order changes nothing in the game** (5), not even the dice. An order's
+  plan has as many seeds as you ordered. Reading the line, and which street and use each seed goes
+  to, are only tested.
+- **Twelve years, and most streets wins** (6). Each accepted plan takes one year, and the game is
+  over after twelve. The winner has more plants in more streets, counting balconies as two and
+  roofs as four. Announcing it, and leaving the program then, are only tested.
+- Crowding never changes who has more plants at street level.
+
+## What's only tested
+- Every street that flowers tells its next memory (7).
+- Blooms, wind, smothering, floods, thinning and climbing. Whole games are compared with a plain
+  model of the hill, in src/model.tests, which has its own numbers and calls none of the rules.
+- The sides fare the same if they trade moves in a mirror.
+- The weather comes as often as the forecast says, line by line and all four lines together. Over
+  a thousand games, bets that go by the year, last year's rain or the ash's odds don't beat it.
+- The screen shows the hill, the forecast and the story of the game that's being played.
+- A game's number gives the same weather however it's played.
+- Seed with no street named goes somewhere sensible, and a mix of the three ways does better than
+  any one.
