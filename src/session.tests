@@ -101,3 +101,17 @@ test "'layers' lists every street" {
   _ = session.reply("4 3 3")
   expect session.reply("layers").contains(session.details(each(Street.all)))
 }
+
+test "a player who reads the rules first is asked for Enter again, and not for an order" {
+  var session = Session(Game(7), pauses: true)
+  expect session.opening().ends_with("Press Enter for year 1.\n")
+  expect session.reply("rules") == guide.rules() + "Press Enter for year 1.\n"
+}
+
+test "an order that's typed in place of Enter isn't played" {
+  var session = Session(Game(7), pauses: true)
+  _ = (session.opening(), session.reply(""))
+  expect session.reply("rest 3 3").ends_with("Press Enter for year 2.\n")
+  expect session.reply("rest 3 3").ends_with("Press Enter for year 2.\n")
+  expect session.game.years_played == 1
+}
