@@ -115,3 +115,41 @@ test "an order that's typed in place of Enter isn't played" {
   expect session.reply("rest 3 3").ends_with("Press Enter for year 2.\n")
   expect session.game.years_played == 1
 }
+
+// A line of each kind that a player can type.
+table Typed | line: Str {
+  enter     | ""
+  order     | "rest 2 3"
+  illegal   | "1 1 1"
+  overspent | "99 0 rest"
+  nonsense  | "y"
+  look      | "e"
+  layers    | "layers"
+  map       | "map"
+  rules     | "rules"
+  help      | "help"
+}
+
+test "whatever I type, I see a year's map and forecast before I'm asked to sow it, or can" (
+  number: u32,
+  pauses: Bool,
+  lines: [Typed; 40],
+) {
+  var session = Session(Game(number), pauses)
+  var screen = session.opening()  // all that's been printed since the last year was played
+  for typed in lines {
+    if session.is_over() { break }
+
+    game = session.game
+    has_seen = screen.contains("== Year {game.year()} of 12 ==")
+      and screen.contains(board.map(game.town))
+      and screen.contains(board.forecast_lines(game.forecast, game.town.layout))
+    expect screen.ends_with("Press Enter for year {game.year()}.\n") == not has_seen
+
+    reply = session.reply(typed.line)
+    has_played = session.game.years_played > game.years_played
+    expect has_played == (typed is :order and has_seen)
+    if typed is :enter { expect reply.starts_with("== Year {game.year()} of 12 ==") }
+    screen = if has_played { reply } else { screen + reply }
+  }
+}
