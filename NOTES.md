@@ -25,5 +25,6 @@ The game's own `rules` page (src/guide.stet) gives the order of a year and its n
 - A street has three memories. It tells the next each time that it flowers, and then starts over.
 - A memory is of ordinary life, and never of the disaster. Nobody in one is real.
 - A game's number gives the same weather however it's played.
-- On a terminal, the game waits for Enter before each year's map, and colours the plants unless NO_COLOR is set.
+- On a terminal, the game waits for Enter before each year's map, and refuses any order until it has shown that map. Other commands work meanwhile.
+- On a terminal, the plants are coloured unless NO_COLOR is set.
 - The end of the input leaves the game, as `quit` does. Nothing is saved.

@@ -22,6 +22,7 @@ pub table Mistake | advice: Str {
   aimed_wind      | "The wind goes where it likes, so it takes no street."
   two_rests       | "Only one share can be the rest."
   overspent       | "That uses more seed than you have, so there's no rest."
+  too_soon        | "Nothing is sown yet. Look at this year's map and forecast first."
 }
 
 // A street goes by its letter or the first word of its name.

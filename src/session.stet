@@ -13,15 +13,20 @@ import ./town { Refusal }
 pub type Session {
   game: Game,
   pauses: Bool,  // wait for Enter before each new map, so that memories don't scroll away unread
+  is_waiting: Bool,  // for that Enter, so this year's map and forecast haven't been shown yet
   flowerings: List<Street> = [],  // a street for each memory that has been told
   has_quit: Bool = false,
 }
 
-pub fn Session.new(take game: Game, pauses: Bool = false) -> Session { Session { game, pauses } }
+pub fn Session.new(take game: Game, pauses: Bool = false) -> Session {
+  Session { game, pauses, is_waiting: pauses }
+}
 
 pub fn Session.is_over(self) -> Bool { @has_quit or @game.is_over() }
 
 fn Session.prompt(self) -> Text {
+  if @is_waiting { return "Press Enter for year {@game.year()}.\n" }
+
   seed = @game.town.seed(:flowers)
   reach = Street.all.filter(street => @game.town.reaches(:flowers, street))
   if reach.is_empty() {
@@ -48,7 +53,7 @@ fn Session.overview(self) -> Text {
 
 fn Session.what_comes_next(self) -> Text {
   if @game.is_over() { return @titled_map("The end") + story.ending(@game) }
-  if @pauses { "Press Enter for year {@game.year()}.\n" } else { @overview() }
+  if @is_waiting { @prompt() } else { @overview() }
 }
 
 // Tells a memory of each street that the flowers cover now, and didn't before.
@@ -79,8 +84,11 @@ fn Session.details(self, street: Street) -> Text {
 }
 
 fn Session.sow(edit self, shares: [Share]) -> Text {
+  if @is_waiting { fail Mistake.too_soon }
+
   before = @game.town.streets_of(:flowers)
   report = @game.play(commands.make_plan(shares, @game.town, @game.forecast))
+  @is_waiting = @pauses
   memories = @remember(before)
   "\n{story.year_told(report, @game.town)}{story.losses(before, @game.town)}"
     + "{memories}{story.whole_hill(before, @game.town)}\n{@what_comes_next()}"
@@ -91,7 +99,10 @@ fn Session.obey(edit self, line: Str) -> Text {
     :sow(shares) => @sow(shares)
     :look(street) => @details(street) + @prompt()
     :layers => Street.all.map(street => "{@details(street)}\n").join("") + @prompt()
-    :map => @overview()
+    :map => {
+      @is_waiting = false
+      @overview()
+    }
     :rules => guide.rules() + @prompt()
     :help => guide.help + @prompt()
     :quit => {
@@ -118,8 +129,11 @@ fn Session.plan_in(self, line: Str) -> Plan? {
 pub fn Session.reply(edit self, line: Str) -> Text {
   require not @is_over()
 
-  // A legal order takes one year. Any other line costs nothing, not even a roll of the dice.
-  claim if (old self).plan_in(line) is some(plan) and (old @game).town.allows(:flowers, plan) {
+  // Once the map has been shown, a legal order takes one year. Any other line costs nothing, not
+  // even a roll of the dice.
+  claim if not old @is_waiting
+      and (old self).plan_in(line) is some(plan)
+      and (old @game).town.allows(:flowers, plan) {
     @game.years_played == old @game.years_played + 1
   } else {
     identical(@game, old @game) and @flowerings == old @flowerings

@@ -24,6 +24,7 @@ test "a street tells its next memory just when the flowers come to cover it" {
   _ = session.opening()
   told[:drummers] = 1
   while not session.is_over() {
+    if session.pauses { _ = session.reply("") }
     before = session.game.town
     reply = session.reply("rest 2 4").replace("\n    ", " ")
     for street in Street.all {
