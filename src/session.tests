@@ -154,3 +154,17 @@ test "whatever I type, I see a year's map and forecast before I'm asked to sow i
     screen = if has_played { reply } else { screen + reply }
   }
 }
+
+test "a hoard isn't promised to rain that this year's ash will keep from it" {
+  var session = Session(Game(17))
+  screen = session.reply("rest 2 4")
+  details = session.reply("e")
+  expect screen.contains("E  1 ft: 4* 5# (yr 1)")
+
+  told = session.reply("rest 2 4").replace("\n", " ")
+  expect told.contains("Showers trickle down C-E-I, and wear away up to 2 ft.")
+  expect not told.contains("the rain finds")
+
+  // Two feet weren't enough, so the player has to have been told of more than one.
+  expect screen.contains("this year's ash") and details.contains("this year's ash")
+}
