@@ -1,4 +1,6 @@
 import random
+import ./creeper { Temperament, choose_plan }
+import ./game { Game }
 import ./plan { Plan, Plans }
 import ./weather { Weather }
 
@@ -125,4 +127,67 @@ test "a street's details list every layer, even one with no seed" {
     year 1   3 ft         9 ft
 
     """
+}
+
+// A hoard as a player reads it from the screen.
+data Listed { street: Street, year: Int, feet: Int }
+
+fn number_in(word: Str) -> Int { word.to_int() else panic("the screen has a number here") }
+
+fn read_hoards(text: Str) -> List<Listed> {
+  var listed = List<Listed>(), street = Street.almond
+  for line in text.lines().filter(line => line.contains("(yr ")) {
+    street = Street.all.first_where(named => named.letter == line[2..3]) else street
+    for entry in line[3..].trim_suffix(")").split(')') {
+      [feet, .., year] = entry.words().list() else panic("an entry has a depth and a year")
+      listed.push(Listed { street, year: number_in(year), feet: number_in(feet) })
+    }
+  }
+
+  listed
+}
+
+fn read_details(text: Str, street: Street) -> List<Listed> {
+  text.lines().filter_map(line => match line.words().list() {
+    ["year", year, _, "ft", feet, "ft", _, ..] => Listed {
+      street,
+      year: number_in(year),
+      feet: number_in(feet),
+    }
+    else => none
+  })
+}
+
+test "a hoard wakes just when the rain cuts as deep as the screen said that it must" (
+  number: u32,
+  styles: [Temperament; 12],
+) {
+  var game = Game(number)
+  for style in styles {
+    town = game.town
+    var pages: List<(Text, List<Listed>)> = [(hoards(town), read_hoards(hoards(town)))]
+    for street in Street.all {
+      text = street_details(town, street, game.year(), game.forecast)
+      pages.push((text, read_details(text, street)))
+    }
+
+    // Each hoard is listed twice: once under the map, and once among its street's layers.
+    expect pages.sum(page => page.1.size)
+      == 2 * town.plots.sum(plot => plot.ash.layers.count(layer => layer.seed.total() > 0))
+
+    report = game.play(choose_plan(style, :flowers, town, game.year(), game.forecast))
+    weather = report.weather
+    for (text, listed) in pages {
+      counts_new_ash = text.contains("this year's ash")
+      for hoard in listed {
+        needed = hoard.feet + if counts_new_ash { weather.ash_on(hoard.street) } else { 0 }
+        is_in_ghaut = town.layout.runs_through(weather.ghaut, hoard.street)
+        cut = if is_in_ghaut { weather.rain.cut } else { weather.rain.wash }
+        has_woken = report.events.wakings.any(
+          waking => waking.street == hoard.street and waking.layer.year == hoard.year
+        )
+        expect has_woken == (cut >= needed)
+      }
+    }
+  }
 }
