@@ -18,7 +18,7 @@ pub fn Ash.new() -> Ash { Ash {} }
 // How far the street has risen, in feet.
 pub fn Ash.depth(self) -> Size { @layers.sum(layer => layer.feet) }
 
-// How many feet the rain has to cut to wake the seed of the layer at this index.
+// How many feet of ash lie over the seed of the layer at this index.
 pub fn Ash.feet_over(self, index: Size) -> Size {
   require index < @layers.size
 

@@ -100,7 +100,7 @@ pub fn hoards(town: Town) -> Text {
   if text.is_empty() {
     ""
   } else {
-    "Buried seed, and how deep the rain must cut to wake it\n{text}"
+    "Buried seed. To wake it, rain must cut this deep, plus this year's ash\n{text}"
   }
 }
 
@@ -135,7 +135,7 @@ pub fn street_details(town: Town, street: Street, year: Year, forecast: Forecast
       """)
   if plot.ash.layers.is_empty() { return text }
 
-  var rows: List<List<Text>> = [["Layer", "Thick", "Cut to open", "Seed", "Plants if woken now"]]
+  var rows: List<List<Text>> = [["Layer", "Thick", "Depth", "Seed", "Plants if woken now"]]
   for index, layer in reverse plot.ash.layers {
     rows.push([
       "year {layer.year}",
@@ -146,5 +146,7 @@ pub fn street_details(town: Town, street: Street, year: Year, forecast: Forecast
     ])
   }
 
-  text + unicode.format_table(rows, [:left, :right, :right])
+  text
+    + unicode.format_table(rows, [:left, :right, :right])
+    + "To open a layer, rain must cut its depth, plus this year's ash.\n"
 }

@@ -54,7 +54,7 @@ expect marks(Tally { flowers: 3, creeper: 2 }) == "3* 2#"
 test "both sides' hoards are listed from the top down" {
   expect hoards(Town(:diamond)) == ""
   expect hoards(town_after_three_years()) == """
-    Buried seed, and how deep the rain must cut to wake it
+    Buried seed. To wake it, rain must cut this deep, plus this year's ash
       D  3 ft: 2* (yr 3)         6 ft: 1* (yr 2)
       E  3 ft: 4# (yr 3)         6 ft: 4# (yr 2)         9 ft: 4# (yr 1)
 
@@ -72,7 +72,7 @@ test "no hoard is left off a long list" {
   }
 
   expect hoards(town) == """
-    Buried seed, and how deep the rain must cut to wake it
+    Buried seed. To wake it, rain must cut this deep, plus this year's ash
       E  2 ft: 5* (yr 5)         4 ft: 4* (yr 4)         6 ft: 3* (yr 3)
          8 ft: 2* (yr 2)        10 ft: 1* (yr 1)
 
@@ -121,10 +121,11 @@ test "a street's details list every layer, even one with no seed" {
     D Drummers Yard  **.......... yours 4-0  balconies **
     It lies under 9 ft of ash. Its balconies are at 6 ft, and its roofs at 13 ft.
     If it rains this year, the chance that the water runs here is 20%.
-    Layer   Thick  Cut to open  Seed  Plants if woken now
-    year 3   3 ft         3 ft  2*    6*
-    year 2   3 ft         6 ft  1*    5*
-    year 1   3 ft         9 ft
+    Layer   Thick  Depth  Seed  Plants if woken now
+    year 3   3 ft   3 ft  2*    6*
+    year 2   3 ft   6 ft  1*    5*
+    year 1   3 ft   9 ft
+    To open a layer, rain must cut its depth, plus this year's ash.
 
     """
 }
