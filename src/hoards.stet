@@ -46,6 +46,20 @@ fn spill(source: Street, plants: Size) -> [Size; street_count] {
     }
   }
 
+  // Streets that are as near get as many.
+  claim every one: Street {
+    every other: Street {
+      if one.distance(source) == other.distance(source) { result[Int(one)] == result[Int(other)] }
+    }
+  }
+
+  // It does spill. No street gets more than twelve, but for the odd ones that stay where they woke.
+  claim if plants < 9 * 12 {
+    every street: Street {
+      result[Int(street)] <= if street == source { 12 + 3 } else { 12 }
+    }
+  }
+
   // A hoard that can fill the hill is shared evenly.
   claim if plants >= 9 * 12 {
     every street: Street { result[Int(street)] >= plants / 9 }
