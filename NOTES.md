@@ -1,5 +1,11 @@
 # Notes
 
+## Open question
+Should a woken hoard spill out of a street that's already full? Today a side's first twelve plants
+stay where they woke, however full the street is, and so do any that can't be shared evenly. Crowding
+then thins them away, even beside an empty street. The other way is to spill all that the street has
+no room for, which would make small hoards stronger, and the game would need balancing again.
+
 ## Rules that must always hold
 1. My buried seed stays exactly where I left it, in its own year's layer, until the rain reaches it.
 2. Rain wears layers away from the top only, and wakes all the seed that it uncovers and no other.

@@ -76,8 +76,9 @@ pub fn rules() -> Text {
     + paragraph(
       """
         When a layer is cut right through, its seed wakes. Each gives 1 plant, and
-        {plants_per_year_slept} more for each year that it slept. Those that their street can't hold
-        spill into the nearest streets.
+        {plants_per_year_slept} more for each year that it slept. A side's first {room} stay in their
+        street, however full it is. The rest spill evenly into the nearest streets, and any odd
+        ones stay.
         """,
       "5. ",
     )

@@ -71,6 +71,14 @@ test "rain wakes only what it reaches, and cuts deepest along its ghaut" {
   expect town.plots.map(plot => plot.ash.depth()) == [6, 8, 8, 2, 4, 4, 2, 4, 4]
 }
 
+test "a hoard of twelve doesn't spill, even from a street that's full" {
+  var town = Town(:straight)
+  _ = town.pass_at_home(1, :dry, buried: 4)
+  expect town.flowers() == [0, 0, 0, 12, 0, 0, 0, 0, 0]
+  expect town.pass_at_home(2, :showers).wakings.map(waking => waking.plants.flowers) == [12]
+  expect town.flowers() == [0, 0, 0, 12, 0, 0, 0, 0, 0]
+}
+
 test "each side climbs when the ash is high enough" {
   var town = Town(:straight)
   for year in 1..=5 { expect town.pass_at_home(year, :dry).climbs.is_empty() }
