@@ -12,7 +12,7 @@ fictional memory of its life.
     tmp/main --game 7 --creeper patient
 
 A game's number fixes its ghauts (the gullies that rain runs down) and its weather. The creeper is
-`grasping`, `restless` or `patient`. Grasping is the hardest to beat, and patient the gentlest.
+`grasping`, `restless` or `patient`. Grasping is usually the hardest to beat.
 
 Each year you read the forecast, and divide your seed three ways:
 
@@ -44,12 +44,13 @@ never crashes is only tested.
   feet that each kind of weather stands for, are only tested.
 - **Rain wakes just the hoards that it cuts down to** (2), each once and in its own street, as one
   plant a seed and two more for each year slept.
-- **A spill neither makes nor loses plants** (2), however great the hoard. None passes a street
-  that got fewer than twelve, and a hoard that can fill the hill gives each street a ninth, rounded
-  down. Measuring the way from street to street, and planting the shares there, are only tested.
+- **A woken hoard is shared out in full** (2), nearest streets first, and evenly among those that
+  are as near. Each street gets up to twelve plants, or a ninth of a hoard that can fill the hill,
+  and a few odd ones stay where they woke. Crowding may then thin them. Measuring the way from
+  street to street, and planting the shares there, are only tested.
 - **The creeper plays by your rules** (3, 5). Its plan always passes the same check as yours, and
   depends only on its temperament, the town, the year and the forecast. That the screen shows you
-  those is only tested.
+  those before you sow is only tested.
 - **The weather is drawn from the year's forecast** (4). Each line is ten tickets, a percentage is
   its share of them, and each line gets a roll of its own. So nothing comes that had no chance.
   That the rolls are fair and are never used again, and that the screen prints those percentages,
@@ -57,13 +58,14 @@ never crashes is only tested.
 - **Your plan is accepted just when it's legal** (5). It has to use nine seeds and one more for each
   street that you cover, and bloom or bury only in or beside a street where you have a plant, a
   balcony or a roof.
-- **A line that isn't a legal order changes nothing in the game** (5), not even the dice. An order's
-  plan has as many seeds as you ordered. Reading the line, and which street and use each seed goes
-  to, are only tested.
+- **A line that isn't a legal order changes nothing in the game** (5), not even the dice. Nor does
+  an order that's typed while the game waits for Enter. An order's plan has as many seeds as you
+  ordered. Reading the line, and which street and use each seed goes to, are only tested.
 - **Twelve years, and most streets wins** (6). Each accepted plan takes one year, and the game is
   over after twelve. The winner has more plants in more streets, counting balconies as two and
   roofs as four. Announcing it, and leaving the program then, are only tested.
-- Crowding never changes who has more plants at street level.
+- Crowding never changes who has more plants at street level. It can narrow a lead so far that a
+  balcony or a roof decides the street.
 
 ## What's only tested
 - Every street that flowers tells its next memory (7).
@@ -73,6 +75,7 @@ never crashes is only tested.
 - The weather comes as often as the forecast says, line by line and all four lines together. Over
   a thousand games, bets that go by the year, last year's rain or the ash's odds don't beat it.
 - The screen shows the hill, the forecast and the story of the game that's being played.
+- A hoard wakes just when the rain cuts the depth on the screen, plus that year's ash.
 - A game's number gives the same weather however it's played.
 - Seed with no street named goes somewhere sensible, and a mix of the three ways does better than
   any one.
