@@ -4,7 +4,8 @@
 
 ### Tried
 - 3,000 games through the built program, half with random legal orders, comparing what the screen
-  promised with what came. 12,000 more with fixed strategies. None crashed or refused a legal order.
+  promised with what came. None crashed or refused a legal order.
+- 12,000 more with four fixed strategies, counting the wins against each creeper.
 - A real terminal, with commands, typos and orders at each kind of prompt.
 - Odd orders, tabs, CR LF, a byte-order mark, closed input and a full disk.
 - `stet test --for 5m`, the guards that `stet review --guards` lists, and what each claim permits.
