@@ -1,11 +1,5 @@
 # Notes
 
-## Open question
-Should a woken hoard spill out of a street that's already full? Today a side's first twelve plants
-stay where they woke, however full the street is, and so do any that can't be shared evenly. Crowding
-then thins them away, even beside an empty street. The other way is to spill all that the street has
-no room for, which would make small hoards stronger, and the game would need balancing again.
-
 ## Rules that must always hold
 1. My buried seed stays exactly where I left it, in its own year's layer, until the rain reaches it.
 2. Rain wears layers away from the top only, and wakes all the seed that it uncovers and no other.
@@ -14,6 +8,9 @@ no room for, which would make small hoards stronger, and the game would need bal
 5. Nobody sows more or less seed than they have, and a line that's refused costs me nothing.
 6. The game lasts twelve years, and whoever then covers most streets wins.
 7. Every street that flowers tells me a memory.
+8. Every chance that `odds` or `try` shows is the true one for the moves shown, by the forecast and all of the year's rules.
+9. `odds` and `try` change nothing in the game, and give nothing away. Their answers depend on neither the weather to come nor the creeper's real move or temperament.
+10. `go` sows exactly the order that I was last shown, and never one from an earlier year.
 
 ## Other rules
 The game's own `rules` page (src/guide.stet) gives the order of a year and its numbers. Beyond that:
@@ -24,13 +21,19 @@ The game's own `rules` page (src/guide.stet) gives the order of a year and its n
 - Both sides can see all buried seed, and it counts for nothing at the end.
 - Nobody covers a street where the sides are level, and nobody climbs from it.
 - Balconies and roofs stay with their holder when rain cuts the street down out of their reach.
+- A woken hoard doesn't spill just because its street is full. What stays is thinned, even beside an empty street.
 - A hoard with more than enough plants to fill the hill is shared evenly among all nine streets.
 - Plants that survive ash, floods or crowding are rounded down.
 - Seed can't be saved for next year. A side with no plant left still gets seed, which can ride the wind.
 - Seed with no street named is placed as the creeper would place it: blooms where streets are cheapest to win, and a hoard where water is likeliest. If no street is within reach, it rides the wind.
+- The prompt suggests a third of the seed, rounded down, for the wind, as much to bury, and the rest to bloom. From year 10 it buries nothing, and blooms that third. With no street in reach, it suggests only `wind all`.
+- Unless I give a guess, `try` supposes that the creeper plays the prompt's split of its own seed, with no street named.
+- A guess is refused as an order is, but in words about the creeper. Any fault in my order is told first, even if the guess is missing or can't be read.
+- A `try` that's refused, even just for its guess, leaves `go` with the order that it had.
+- Chances are rounded to the nearest percent, and a half goes to the even one. Only the impossible is 0% and only the certain is 100%: the rest are "<1%" and ">99%".
 - A street has three memories. It tells the next each time that it flowers, and then starts over.
 - A memory is of ordinary life, and never of the disaster. Nobody in one is real.
 - A game's number gives the same weather however it's played.
-- On a terminal, the game waits for Enter before each year's map, and refuses any order until it has shown that map. Other commands work meanwhile.
+- On a terminal, the game waits for Enter before each year's map, and refuses any order, `odds`, `try` or `go` until it has shown that map. Other commands work meanwhile.
 - On a terminal, the plants are coloured unless NO_COLOR is set.
 - The end of the input leaves the game, as `quit` does. Nothing is saved.
