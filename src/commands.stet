@@ -1,9 +1,10 @@
 // Reads what the player types, and turns an order for the season into a plan.
+import ./ash { Year }
 import ./plan { Plan }
 import ./sowing { add_blooms, add_hoard }
 import ./streets { Street }
 import ./town { Town }
-import ./weather { Forecast }
+import ./weather { Forecast, era_of }
 
 pub type Way = bloom | wind | bury
 pub type Amount = seeds(u16) | rest
@@ -100,6 +101,13 @@ pub fn parse(line: Str) -> Command {
     [first, ..] if is_amount(first) => :sow(parse_short_order(words))
     else => :sow(parse_long_order(words))
   }
+}
+
+// The order that the prompt suggests. In the last years, buried seed has no time left to grow.
+pub fn suggested_order(seed: Size, year: Year) -> Text {
+  third = seed / 3
+  buried = if era_of(year) is :late { 0 } else { third }
+  "{seed - third - buried} {third} {buried}"
 }
 
 fn Amount.or_rest(self, rest: Size) -> Size {

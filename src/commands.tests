@@ -12,6 +12,14 @@ expect parse("e") == :look(:exchange)
 expect parse("look at Bell Lane") == :look(:bell)
 expect parse("4 3 3 g") == parse("Bloom 4, wind 3 and bury 3 in Guava Alley")
 
+test suggested_order {
+  9, 1   => "3 3 3"
+  10, 1  => "4 3 3"
+  17, 9  => "7 5 5"
+  17, 10 => "12 5 0"
+  18, 12 => "12 6 0"
+}
+
 test "named streets get just what was ordered" {
   expect plan_for("bloom 1 a bloom 2 d wind 3 bury rest g bloom 1 a")
     == Plan { bloom: [2, 0, 0, 2, 0, 0, 0, 0, 0], wind: 3, bury: [0, 0, 0, 0, 0, 0, 3, 0, 0] }

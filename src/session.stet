@@ -33,9 +33,9 @@ fn Session.prompt(self) -> Text {
     return "You have {seed} seeds, and no street to sow. Type 'wind all'.\n"
   }
 
-  third = seed / 3
+  order = commands.suggested_order(seed, @game.year())
   "You have {seed} seeds, and can reach {listed(reach.map(street => copy street.letter))}.\n"
-    + "Bloom, wind, bury? (such as '{seed - 2 * third} {third} {third}', or 'help')\n"
+    + "Bloom, wind, bury? (such as '{order}', or 'help')\n"
 }
 
 fn Session.titled_map(self, title: Str) -> Text {
