@@ -70,7 +70,7 @@ pub fn map(town: Town) -> Text {
 }
 
 // Writes a tally as in "3* 2#", leaving out a side that has none.
-fn marks(tally: Tally) -> Text {
+pub fn marks(tally: Tally) -> Text {
   Side.all.filter(side => tally.of(side) > 0).map(side => "{tally.of(side)}{side.mark}").join(" ")
 }
 

@@ -12,7 +12,7 @@ pub type Amount = seeds(u16) | rest
 // One part of an order, such as "bury 3 in E".
 pub data Share { way: Way, amount: Amount, street: Street? = none }
 
-pub type Command = sow(List<Share>) | look(Street) | layers | map | rules | help | quit
+pub type Command = sow(List<Share>) | odds | look(Street) | layers | map | rules | help | quit
 
 pub table Mistake | advice: Str {
   unknown_word    | "I didn't follow that."
@@ -91,6 +91,7 @@ fn words_of(line: Str) -> List<Text> {
 pub fn parse(line: Str) -> Command {
   words = words_of(line)
   match words {
+    ["odds"] => :odds
     ["layers"] => :layers
     [] | ["map"] | ["look"] | ["forecast"] => :map
     ["rules"] => :rules

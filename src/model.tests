@@ -1,10 +1,11 @@
 // A slow, plain hill, written from the rules page and NOTES.md, for tests to compare with `Town`.
 // It has its own numbers and calls none of the game's rules, so that one slip can't change both.
+import ./chances { Chances }
 import ./plan { Plans }
 import ./sides { Side }
 import ./streets { Layout, Street }
 import ./town { Town }
-import ./weather { Weather }
+import ./weather { Forecast, Weather }
 
 // Streets are numbered 0 to 8, row by row. Side 0 is the flowers, and side 1 the creeper.
 const all_streets = [0, 1, 2, 3, 4, 5, 6, 7, 8]
@@ -160,5 +161,53 @@ pub fn Hill.expect_to_match(self, town: Town) {
         near => steps(near, Int(street)) <= 1 and @grounds[near].strength(Int(side)) > 0
       )
     }
+  }
+}
+
+// How many of the 10,000 ways to draw four tickets give each weather.
+fn draws_of(forecast: Forecast) -> Map<Weather, Int> {
+  var draws = Map<Weather, Int>()
+  for ashfall in forecast.ashfall.tickets {
+    for wind in forecast.wind.tickets {
+      for rain in forecast.rain.tickets {
+        for ghaut in forecast.ghaut.tickets {
+          draws.increment(Weather { ashfall, wind, rain, ghaut })
+        }
+      }
+    }
+  }
+
+  draws
+}
+
+pub fn Hill.expect_chances(self, chances: Chances, year: Int, forecast: Forecast, plans: Plans) {
+  var ends = List<(Hill, Int)>()
+  for weather, draws in draws_of(forecast) {
+    var hill = self
+    hill.pass_year(year, plans, weather)
+    ends.push((hill, draws))
+  }
+
+  // A hoard has woken if it's no longer in the ground.
+  var wanted = List<(Int, Hoard, [Int; 2], Int)>()
+  for street, ground in @grounds {
+    fresh = Hoard { year, seed: [plans.flowers.bury[street], plans.creeper.bury[street]] }
+    for hoard in [fresh] + ground.feet.filter_map(foot => foot).reversed() {
+      if hoard.seed == [0, 0] { continue }
+
+      each_seed = 1 + 2 * (year - hoard.year)
+      woken =
+        ends.sum(((hill, draws)) => if hill.grounds[street].feet.has(hoard) { 0 } else { draws })
+      wanted.push((street, hoard, [hoard.seed[0] * each_seed, hoard.seed[1] * each_seed], woken))
+    }
+  }
+
+  expect chances.prospects.size == wanted.size
+  for at, (street, hoard, plants, woken) in wanted {
+    shown = chances.prospects[at].hoard
+    expect Int(shown.street) == street and shown.layer.year == hoard.year
+    expect [shown.layer.seed.flowers, shown.layer.seed.creeper] == hoard.seed
+    expect [shown.plants.flowers, shown.plants.creeper] == plants
+    expect chances.prospects[at].chance == woken
   }
 }

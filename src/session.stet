@@ -4,6 +4,7 @@ import ./board
 import ./commands { Mistake, Share }
 import ./game { Game }
 import ./guide
+import ./outlook
 import ./plan { Plan }
 import ./prose { listed, paragraph }
 import ./story
@@ -94,9 +95,16 @@ fn Session.sow(edit self, shares: [Share]) -> Text {
     + "{memories}{story.whole_hill(before, @game.town)}\n{@what_comes_next()}"
 }
 
+fn Session.odds(self) -> Text {
+  if @is_waiting { fail Mistake.too_soon }
+
+  outlook.odds(@game.town, @game.year(), @game.forecast)
+}
+
 fn Session.obey(edit self, line: Str) -> Text {
   match commands.parse(line) {
     :sow(shares) => @sow(shares)
+    :odds => @odds() + @prompt()
     :look(street) => @details(street) + @prompt()
     :layers => Street.all.map(street => "{@details(street)}\n").join("") + @prompt()
     :map => {

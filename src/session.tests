@@ -124,6 +124,7 @@ table Typed | line: Str {
   illegal   | "1 1 1"
   overspent | "99 0 rest"
   nonsense  | "y"
+  odds      | "odds"
   look      | "e"
   layers    | "layers"
   map       | "map"
@@ -167,4 +168,18 @@ test "a hoard isn't promised to rain that this year's ash will keep from it" {
 
   // Two feet weren't enough, so the player has to have been told of more than one.
   expect screen.contains("this year's ash") and details.contains("this year's ash")
+}
+
+test "'odds' gives each hoard's chance of waking" {
+  var session = Session(Game(7, :patient))
+  expect session.reply("odds") == "No seed is buried.\n" + session.prompt()
+  _ = session.reply("4 3 3")
+  expect session.reply("odds")
+    == "Chance of waking this year\n  E year 1: 10% that 3* 5# wake as 9* 15#\n" + session.prompt()
+}
+
+test "a year can't be weighed until its map has been shown" {
+  var session = Session(Game(7), pauses: true)
+  expect session.reply("odds")
+    == "Nothing is sown yet. Look at this year's map and forecast first.\nPress Enter for year 1.\n"
 }

@@ -116,6 +116,30 @@ pub fn Forecast.draw(self, edit rng: Rng) -> Weather {
   Weather { ashfall, wind, rain, ghaut }
 }
 
+// A chance is so many of the ways to draw one ticket for each line of the forecast.
+pub const certain = ticket_count * ticket_count * ticket_count * ticket_count
+pub type Chance = Size where it <= certain
+
+pub fn every_weather() -> List<Weather> {
+  var all = List<Weather>()
+  for ashfall in Ashfall.all {
+    for wind in Row.all {
+      for rain in Rain.all {
+        for ghaut in Ghaut.all { all.push(Weather { ashfall, wind, rain, ghaut }) }
+      }
+    }
+  }
+
+  all
+}
+
+pub fn Forecast.chance_of(self, weather: Weather) -> Chance {
+  @ashfall.tickets.count(ticket => ticket == weather.ashfall)
+    * @wind.tickets.count(ticket => ticket == weather.wind)
+    * @rain.tickets.count(ticket => ticket == weather.rain)
+    * @ghaut.tickets.count(ticket => ticket == weather.ghaut)
+}
+
 // The chance, as a percentage, that any rain will run through this street.
 pub fn Forecast.water_percent(self, layout: Layout, street: Street) -> Size {
   Ghaut.all.filter(ghaut => layout.runs_through(ghaut, street)).sum(ghaut => @ghaut.percent(ghaut))

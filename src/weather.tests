@@ -34,6 +34,10 @@ test "no line of the forecast sways another, so a storm is as likely down either
   expect times.size == 16 and times.all((_, count) => 880 <= count <= 1120)
 }
 
+test "the chances of every weather add up to a certainty" (forecast: Forecast) {
+  expect every_weather().sum(weather => forecast.chance_of(weather)) == certain
+}
+
 test "a ghaut's odds move by at most ten points a year" (seed: u32, year: Year, ghaut: Ghaut) {
   var rng = random.new(seed)
   first = Forecast.first(edit rng)
