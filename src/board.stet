@@ -32,7 +32,7 @@ fn perches_line(plot: Plot) -> Text {
 }
 
 // Returns one line across a row of streets, or nothing if it would be blank.
-fn across(row: Row, cell: fn(Street) -> Text) -> Text {
+pub fn across(row: Row, cell: fn(Street) -> Text) -> Text {
   line = row.streets().map(street => cell(street).pad_end(cell_width)).join("")
   if line.is_blank() { "" } else { "{line.trim_end()}\n" }
 }

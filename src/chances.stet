@@ -4,7 +4,7 @@ import ./ash { Layer, Year }
 import ./hoards { Waking, wakings_from }
 import ./plan { Plans }
 import ./sides { Tally }
-import ./streets { Street }
+import ./streets { Street, street_count }
 import ./town { Town }
 import ./weather { Chance, Forecast, every_weather }
 
@@ -40,14 +40,22 @@ fn Future.wakes(self, hoard: Waking) -> Bool {
 // A hoard, and its chance of waking.
 pub data Prospect { hoard: Waking, chance: Chance }
 
-pub data Chances { prospects: List<Prospect> }
+pub data Chances {
+  covering: [Tally; street_count],  // each side's, of covering each street when the year ends
+  leading: Tally,                   // each side's, of then covering more streets than its rival
+  prospects: List<Prospect>,
+}
 
 pub fn weigh(town: Town, year: Year, forecast: Forecast, plans: Plans) -> Chances {
   futures = futures_of(town, year, forecast, plans)
-  Chances {
-    prospects: hoards_at_stake(town, year, plans).map(hoard => Prospect {
-      hoard,
-      chance: chance_that(futures, future => future.wakes(hoard)),
-    }),
+  var covering = [Tally {}; street_count]
+  for street in Street.all {
+    covering[Int(street)] =
+      Tally.by(side => chance_that(futures, future => future.town.plot(street).holder() == side))
   }
+
+  leading = Tally.by(side => chance_that(futures, future => future.town.score().leader() == side))
+  prospects = hoards_at_stake(town, year, plans)
+    .map(hoard => Prospect { hoard, chance: chance_that(futures, future => future.wakes(hoard)) })
+  Chances { covering, leading, prospects }
 }

@@ -1,6 +1,7 @@
 // Reads what the player types, and turns an order for the season into a plan.
 import ./ash { Year }
 import ./plan { Plan }
+import ./sides { Side }
 import ./sowing { add_blooms, add_hoard }
 import ./streets { Street }
 import ./town { Town }
@@ -12,7 +13,16 @@ pub type Amount = seeds(u16) | rest
 // One part of an order, such as "bury 3 in E".
 pub data Share { way: Way, amount: Amount, street: Street? = none }
 
-pub type Command = sow(List<Share>) | odds | look(Street) | layers | map | rules | help | quit
+pub type Command =
+  | sow(List<Share>)
+  | weigh(List<Share>)
+  | odds
+  | look(Street)
+  | layers
+  | map
+  | rules
+  | help
+  | quit
 
 pub table Mistake | advice: Str {
   unknown_word    | "I didn't follow that."
@@ -81,6 +91,11 @@ fn parse_long_order(words: [Text]) -> List<Share> {
   shares
 }
 
+fn parse_order(words: [Text]) -> List<Share> {
+  first = words.first() else fail Mistake.unknown_word
+  if is_amount(first) { parse_short_order(words) } else { parse_long_order(words) }
+}
+
 // Drops the commas, and the words that only make a line read well, as in "bury 3 in Bell Lane".
 fn words_of(line: Str) -> List<Text> {
   var text = line.lower_ascii().replace(",", " ")
@@ -99,8 +114,8 @@ pub fn parse(line: Str) -> Command {
     ["quit"] | ["q"] | ["exit"] => :quit
     ["look" | "layers", name] => :look(parse_street(name) else fail Mistake.unknown_street)
     [name] if parse_street(name) is some(street) => :look(street)
-    [first, ..] if is_amount(first) => :sow(parse_short_order(words))
-    else => :sow(parse_long_order(words))
+    ["try", ..] => :weigh(parse_order(words[1..]))
+    else => :sow(parse_order(words))
   }
 }
 
@@ -109,6 +124,11 @@ pub fn suggested_order(seed: Size, year: Year) -> Text {
   third = seed / 3
   buried = if era_of(year) is :late { 0 } else { third }
   "{seed - third - buried} {third} {buried}"
+}
+
+// What the creeper is supposed to do, with so much seed.
+pub fn guess(seed: Size, year: Year) -> List<Share> {
+  parse_order(words_of(suggested_order(seed, year)))
 }
 
 fn Amount.or_rest(self, rest: Size) -> Size {
@@ -120,12 +140,12 @@ fn Amount.or_rest(self, rest: Size) -> Size {
 
 // Seed with no street named is placed by the same rules of thumb as the creeper's.
 // The plan may still be against the rules, which is for the game to say.
-pub fn make_plan(shares: [Share], town: Town, forecast: Forecast) -> Plan {
+pub fn make_plan(shares: [Share], town: Town, side: Side, forecast: Forecast) -> Plan {
   // No seed is lost or made up on the way.
   claim if succeeds {
     result.seeds_sown()
       == if shares.any(share => share.amount is :rest) {
-        town.seed(:flowers)
+        town.seed(side)
       } else {
         shares.sum(share => share.amount.or_rest(0))
       }
@@ -134,7 +154,7 @@ pub fn make_plan(shares: [Share], town: Town, forecast: Forecast) -> Plan {
   rests = shares.count(share => share.amount is :rest)
   if rests > 1 { fail Mistake.two_rests }
 
-  spare = town.seed(:flowers) - shares.sum(share => share.amount.or_rest(0))
+  spare = town.seed(side) - shares.sum(share => share.amount.or_rest(0))
   if rests == 1 and spare < 0 { fail Mistake.overspent }
 
   var plan = Plan {}, loose_blooms = 0
@@ -149,10 +169,10 @@ pub fn make_plan(shares: [Share], town: Town, forecast: Forecast) -> Plan {
       (:bloom, some(street)) => plan.bloom[Int(street)] += seeds
       (:bloom, none) => loose_blooms += seeds
       (:bury, some(street)) => plan.bury[Int(street)] += seeds
-      (:bury, none) => add_hoard(edit plan, seeds, town, :flowers, forecast)
+      (:bury, none) => add_hoard(edit plan, seeds, town, side, forecast)
     }
   }
 
-  add_blooms(edit plan, loose_blooms, town, :flowers, forecast)
+  add_blooms(edit plan, loose_blooms, town, side, forecast)
   plan
 }

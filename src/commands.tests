@@ -3,7 +3,7 @@ import random
 fn plan_for(line: Str) -> Plan {
   :sow(shares) = parse(line) else panic("the line is an order")
   var rng = random.new(1)
-  make_plan(shares, Town(:hourglass), Forecast.first(edit rng))
+  make_plan(shares, Town(:hourglass), :flowers, Forecast.first(edit rng))
 }
 
 expect parse("  ") == :map
@@ -32,7 +32,7 @@ test "seed with no street is placed for the player" {
 }
 
 test "each mistake is named" {
-  expect parse("dance") fails :unknown_word
+  expect parse(each("dance", "try", "try map", "try try 4 3 3")) fails :unknown_word
   expect parse(each("look z", "1 2 3 z", "bury 3 z")) fails :unknown_street
   expect parse(each("bloom", "bloom -1", "bloom 1.5", "1 x 3")) fails :bad_amount
   expect parse(each("wind 65536", "wind 99999999999999999999")) fails :too_many

@@ -188,6 +188,24 @@ pub fn Hill.expect_chances(self, chances: Chances, year: Int, forecast: Forecast
     ends.push((hill, draws))
   }
 
+  for side in Side.all {
+    expect chances.leading.of(side)
+      == ends.sum(((hill, draws)) => if hill.covered(side) > hill.covered(side.rival()) {
+        draws
+      } else {
+        0
+      })
+
+    for street in all_streets {
+      expect chances.covering[street].of(side)
+        == ends.sum(((hill, draws)) => if hill.grounds[street].holder() == Int(side) {
+          draws
+        } else {
+          0
+        })
+    }
+  }
+
   // A hoard has woken if it's no longer in the ground.
   var wanted = List<(Int, Hoard, [Int; 2], Int)>()
   for street, ground in @grounds {

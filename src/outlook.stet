@@ -1,8 +1,11 @@
 // Puts the year's chances into words. Like `chances`, it's never given the game itself.
 import ./ash { Year }
-import ./board { marks }
+import ./board { across, marks }
 import ./chances { Prospect, weigh }
 import ./plan { Plan, Plans }
+import ./sides { Tally }
+import ./story
+import ./streets { Row }
 import ./town { Town }
 import ./weather { Chance, Forecast, certain }
 
@@ -34,4 +37,20 @@ pub fn odds(town: Town, year: Year, forecast: Forecast) -> Text {
   }
 
   waking_lines(weigh(town, year, forecast, plans).prospects)
+}
+
+fn for_each_side(chances: Tally) -> Text {
+  "you {percent(chances.flowers)}, creeper {percent(chances.creeper)}"
+}
+
+// The answer to "try".
+pub fn supposing(town: Town, year: Year, forecast: Forecast, plans: Plans) -> Text {
+  chances = weigh(town, year, forecast, plans)
+  var text = "Suppose this is sown. The creeper's move is only a guess.\n{story.moves(plans)}"
+    + "Chance of covering each street when the year ends\n"
+  for row in Row.all {
+    text += across(row, street => "{street.letter} {for_each_side(chances.covering[Int(street)])}")
+  }
+
+  text + "More streets: {for_each_side(chances.leading)}\n" + waking_lines(chances.prospects)
 }

@@ -5,8 +5,9 @@ import ./commands { Mistake, Share }
 import ./game { Game }
 import ./guide
 import ./outlook
-import ./plan { Plan }
+import ./plan { Plan, Plans }
 import ./prose { listed, paragraph }
+import ./sides { Side }
 import ./story
 import ./streets { Street }
 import ./town { Refusal }
@@ -88,7 +89,7 @@ fn Session.sow(edit self, shares: [Share]) -> Text {
   if @is_waiting { fail Mistake.too_soon }
 
   before = @game.town.streets_of(:flowers)
-  report = @game.play(commands.make_plan(shares, @game.town, @game.forecast))
+  report = @game.play(commands.make_plan(shares, @game.town, :flowers, @game.forecast))
   @is_waiting = @pauses
   memories = @remember(before)
   "\n{story.year_told(report, @game.town)}{story.losses(before, @game.town)}"
@@ -101,9 +102,24 @@ fn Session.odds(self) -> Text {
   outlook.odds(@game.town, @game.year(), @game.forecast)
 }
 
+fn Session.legal_plan(self, side: Side, shares: [Share]) -> Plan {
+  plan = commands.make_plan(shares, @game.town, side, @game.forecast)
+  if @game.town.refusal(side, plan) is some(refusal) { fail refusal }
+  plan
+}
+
+fn Session.weigh(self, order: [Share]) -> Text {
+  if @is_waiting { fail Mistake.too_soon }
+
+  flowers = @legal_plan(:flowers, order)
+  creeper = @legal_plan(:creeper, commands.guess(@game.town.seed(:creeper), @game.year()))
+  outlook.supposing(@game.town, @game.year(), @game.forecast, Plans { flowers, creeper })
+}
+
 fn Session.obey(edit self, line: Str) -> Text {
   match commands.parse(line) {
     :sow(shares) => @sow(shares)
+    :weigh(order) => @weigh(order) + @prompt()
     :odds => @odds() + @prompt()
     :look(street) => @details(street) + @prompt()
     :layers => Street.all.map(street => "{@details(street)}\n").join("") + @prompt()
@@ -131,7 +147,7 @@ fn explain(refusal: Refusal) -> Text {
 // The plan that a line asks for, if it's an order that can be read. This is for claims to name.
 fn Session.plan_in(self, line: Str) -> Plan? {
   :sow(shares) = commands.parse(line) catch _ { return none } else return none
-  commands.make_plan(shares, @game.town, @game.forecast) catch _ { none }
+  commands.make_plan(shares, @game.town, :flowers, @game.forecast) catch _ { none }
 }
 
 pub fn Session.reply(edit self, line: Str) -> Text {

@@ -1,3 +1,4 @@
+import ./creeper { Temperament }
 import ./memories { memory }
 import ./town { Town }
 
@@ -125,6 +126,7 @@ table Typed | line: Str {
   overspent | "99 0 rest"
   nonsense  | "y"
   odds      | "odds"
+  trial     | "try rest 1 4"
   look      | "e"
   layers    | "layers"
   map       | "map"
@@ -180,6 +182,31 @@ test "'odds' gives each hoard's chance of waking" {
 
 test "a year can't be weighed until its map has been shown" {
   var session = Session(Game(7), pauses: true)
-  expect session.reply("odds")
+  expect session.reply(each("odds", "try 4 3 3", "try 1 1 1"))
     == "Nothing is sown yet. Look at this year's map and forecast first.\nPress Enter for year 1.\n"
+}
+
+test "'try' shows both moves and their chances" {
+  var session = Session(Game(7, each(Temperament.all)))
+  expect session.reply("try 4 3 3")
+    == """
+      Suppose this is sown. The creeper's move is only a guess.
+      You:     bloom 1 in A, 2 in E, 1 in G; wind 3; bury 3 in E
+      Creeper: bloom 1 in C, 2 in E, 1 in I; wind 3; bury 3 in E
+      Chance of covering each street when the year ends
+      A you 100%, creeper 0%    B you 0%, creeper 0%      C you 0%, creeper 100%
+      D you 100%, creeper 0%    E you 0%, creeper 0%      F you 0%, creeper 100%
+      G you 100%, creeper 0%    H you 0%, creeper 0%      I you 0%, creeper 100%
+      More streets: you 0%, creeper 0%
+      Chance of waking this year
+        E year 1: 13% that 3* 3# wake as 3* 3#
+
+      """
+      + session.prompt()
+}
+
+test "'try' refuses a bad order in the words that playing it would" {
+  var session = Session(Game(7), pauses: each(false, true))
+  order = each("1 1 1", "bloom rest c", "11 0 rest", "rest rest 1", "5 5", "wind 70000", "dance")
+  expect session.reply("try {order}") == session.reply(order)
 }

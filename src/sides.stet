@@ -10,7 +10,7 @@ pub fn Side.rival(self) -> Side {
   if self is :flowers { :creeper } else { :flowers }
 }
 
-// So many seeds, plants or streets for each side.
+// So many seeds, plants, streets or chances for each side.
 pub data Tally { flowers: Size = 0, creeper: Size = 0 }
 
 pub fn Tally.by(count: fn(Side) -> Size) -> Tally {

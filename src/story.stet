@@ -1,7 +1,7 @@
 // Tells what happened in a year, and how the game ended.
 import ./game { Game, Report }
 import ./memories { memory }
-import ./plan { Plan }
+import ./plan { Plan, Plans }
 import ./plot { Perch, room }
 import ./prose { listed, paragraph, route }
 import ./sides { Side }
@@ -22,6 +22,10 @@ fn plan_line(label: Str, plan: Plan) -> Text {
   if plan.wind > 0 { parts.push("wind {plan.wind}") }
   if plan.bury.sum() > 0 { parts.push("bury {placements(plan.bury)}") }
   paragraph(parts.join("; "), label.pad_end(9))
+}
+
+pub fn moves(plans: Plans) -> Text {
+  plan_line("You:", plans.flowers) + plan_line("Creeper:", plans.creeper)
 }
 
 fn weather_lines(weather: Weather, layout: Layout) -> Text {
@@ -81,7 +85,7 @@ fn climb_lines(report: Report, town: Town, side: Side) -> Text {
 
 // `town` is as the year left it.
 pub fn year_told(report: Report, town: Town) -> Text {
-  var text = plan_line("You:", report.plans.flowers) + plan_line("Creeper:", report.plans.creeper)
+  var text = moves(report.plans)
   text += "\n" + weather_lines(report.weather, town.layout)
   for side in Side.all {
     for street in Street.all { text += waking_lines(report, street, side) }
