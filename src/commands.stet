@@ -15,7 +15,7 @@ pub data Share { way: Way, amount: Amount, street: Street? = none }
 
 pub type Command =
   | sow(List<Share>)
-  | weigh(List<Share>)
+  | weigh(order: List<Share>, guess: List<Text>?)
   | odds
   | look(Street)
   | layers
@@ -96,6 +96,13 @@ fn parse_order(words: [Text]) -> List<Share> {
   if is_amount(first) { parse_short_order(words) } else { parse_long_order(words) }
 }
 
+// Reads what follows "try". Any guess is left as words, since a fault in it is only told once the
+// order has proved legal.
+fn parse_trial(words: [Text]) -> Command {
+  at = words.find_where(word => word == "against") else return :weigh(parse_order(words), none)
+  :weigh(parse_order(words[..at]), copy words[at + 1..])
+}
+
 // Drops the commas, and the words that only make a line read well, as in "bury 3 in Bell Lane".
 fn words_of(line: Str) -> List<Text> {
   var text = line.lower_ascii().replace(",", " ")
@@ -114,7 +121,7 @@ pub fn parse(line: Str) -> Command {
     ["quit"] | ["q"] | ["exit"] => :quit
     ["look" | "layers", name] => :look(parse_street(name) else fail Mistake.unknown_street)
     [name] if parse_street(name) is some(street) => :look(street)
-    ["try", ..] => :weigh(parse_order(words[1..]))
+    ["try", ..] => parse_trial(words[1..])
     else => :sow(parse_order(words))
   }
 }
@@ -126,9 +133,10 @@ pub fn suggested_order(seed: Size, year: Year) -> Text {
   "{seed - third - buried} {third} {buried}"
 }
 
-// What the creeper is supposed to do, with so much seed.
-pub fn guess(seed: Size, year: Year) -> List<Share> {
-  parse_order(words_of(suggested_order(seed, year)))
+// Reads the player's guess at the creeper's order. With none, it's the one that the prompt would
+// suggest for the creeper's seed.
+pub fn parse_guess(guess: List<Text>?, seed: Size, year: Year) -> List<Share> {
+  parse_order(guess else words_of(suggested_order(seed, year)))
 }
 
 fn Amount.or_rest(self, rest: Size) -> Size {

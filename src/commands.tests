@@ -32,7 +32,9 @@ test "seed with no street is placed for the player" {
 }
 
 test "each mistake is named" {
-  expect parse(each("dance", "try", "try map", "try try 4 3 3")) fails :unknown_word
+  expect parse(
+    each("dance", "try", "try map", "try against 4 3 3", "try try 4 3 3")
+  ) fails :unknown_word
   expect parse(each("look z", "1 2 3 z", "bury 3 z")) fails :unknown_street
   expect parse(each("bloom", "bloom -1", "bloom 1.5", "1 x 3")) fails :bad_amount
   expect parse(each("wind 65536", "wind 99999999999999999999")) fails :too_many

@@ -108,18 +108,34 @@ fn Session.legal_plan(self, side: Side, shares: [Share]) -> Plan {
   plan
 }
 
-fn Session.weigh(self, order: [Share]) -> Text {
+// A guess is refused as an order is, but in words about the creeper.
+type BadGuess { advice: Text }
+
+fn Session.guessed_plan(self, guess: List<Text>?) -> Plan {
+  seed = @game.town.seed(:creeper)
+  @legal_plan(:creeper, commands.parse_guess(guess, seed, @game.year())) catch e {
+    advice = match e {
+      Mistake(mistake) => copy mistake.advice
+      Refusal(:out_of_reach(street)) => "{street.title} is too far from the creeper."
+      Refusal(refusal) => explain(refusal)
+    }
+
+    fail BadGuess { advice: advice.replace("you have", "the creeper has") }
+  }
+}
+
+fn Session.weigh(self, order: [Share], guess: List<Text>?) -> Text {
   if @is_waiting { fail Mistake.too_soon }
 
   flowers = @legal_plan(:flowers, order)
-  creeper = @legal_plan(:creeper, commands.guess(@game.town.seed(:creeper), @game.year()))
+  creeper = @guessed_plan(guess)
   outlook.supposing(@game.town, @game.year(), @game.forecast, Plans { flowers, creeper })
 }
 
 fn Session.obey(edit self, line: Str) -> Text {
   match commands.parse(line) {
     :sow(shares) => @sow(shares)
-    :weigh(order) => @weigh(order) + @prompt()
+    :weigh(order, guess) => @weigh(order, guess) + @prompt()
     :odds => @odds() + @prompt()
     :look(street) => @details(street) + @prompt()
     :layers => Street.all.map(street => "{@details(street)}\n").join("") + @prompt()
@@ -167,6 +183,7 @@ pub fn Session.reply(edit self, line: Str) -> Text {
     problem = match e {
       Mistake(mistake) => copy mistake.advice
       Refusal(refusal) => explain(refusal)
+      BadGuess(guess) => guess.advice
     }
 
     paragraph(problem) + @prompt()

@@ -205,8 +205,31 @@ test "'try' shows both moves and their chances" {
       + session.prompt()
 }
 
-test "'try' refuses a bad order in the words that playing it would" {
+test "'try' refuses a bad order in the words that playing it would, whatever the guess" {
   var session = Session(Game(7), pauses: each(false, true))
   order = each("1 1 1", "bloom rest c", "11 0 rest", "rest rest 1", "5 5", "wind 70000", "dance")
-  expect session.reply("try {order}") == session.reply(order)
+  guess = each("", "against 4 3 3", "against 9 0 0", "against wind 3 a", "against")
+  expect session.reply("try {order} {guess}") == session.reply(order)
+}
+
+test "my own guess is read with the creeper's seed and reach" {
+  var session = Session(Game(17))
+  expect session.reply("rest 2 4").contains("You have 13 seeds")
+  expect session.reply("Try rest 2 4 d, against bloom 3 in Indigo Wharf and wind rest")
+    .contains("\nCreeper: bloom 3 in I; wind 9\n")
+}
+
+test "a bad guess is refused in words about the creeper" {
+  var session = Session(Game(7))
+  (guess, advice) = each(
+    ("", "I didn't follow that."),
+    ("map", "I didn't follow that."),
+    ("9 0 0", "That adds up to 9, but the creeper has 10 seeds to divide."),
+    ("bloom rest a", "Almond Rise is too far from the creeper."),
+    ("11 0 rest", "That uses more seed than the creeper has, so there's no rest."),
+    ("wind 70000", "That's far more seed than the creeper has."),
+    ("rest rest 1", "Only one share can be the rest."),
+    ("4 3 3 z", "Name a street by its letter, from A to I."),
+  )
+  expect session.reply("try 4 3 3 against {guess}") == "{advice}\n{session.prompt()}"
 }
