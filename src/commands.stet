@@ -16,6 +16,7 @@ pub data Share { way: Way, amount: Amount, street: Street? = none }
 pub type Command =
   | sow(List<Share>)
   | weigh(order: List<Share>, guess: List<Text>?)
+  | go
   | odds
   | look(Street)
   | layers
@@ -34,6 +35,7 @@ pub table Mistake | advice: Str {
   two_rests       | "Only one share can be the rest."
   overspent       | "That uses more seed than you have, so there's no rest."
   too_soon        | "Nothing is sown yet. Look at this year's map and forecast first."
+  nothing_tried   | "Try an order first."
 }
 
 // A street goes by its letter or the first word of its name.
@@ -113,6 +115,7 @@ fn words_of(line: Str) -> List<Text> {
 pub fn parse(line: Str) -> Command {
   words = words_of(line)
   match words {
+    ["go"] => :go
     ["odds"] => :odds
     ["layers"] => :layers
     [] | ["map"] | ["look"] | ["forecast"] => :map

@@ -52,5 +52,8 @@ pub fn supposing(town: Town, year: Year, forecast: Forecast, plans: Plans) -> Te
     text += across(row, street => "{street.letter} {for_each_side(chances.covering[Int(street)])}")
   }
 
-  text + "More streets: {for_each_side(chances.leading)}\n" + waking_lines(chances.prospects)
+  text
+    + "More streets: {for_each_side(chances.leading)}\n"
+    + waking_lines(chances.prospects)
+    + "Nothing is sown yet. Type 'go' to sow it.\n"
 }

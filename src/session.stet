@@ -16,6 +16,7 @@ pub type Session {
   game: Game,
   pauses: Bool,  // wait for Enter before each new map, so that memories don't scroll away unread
   is_waiting: Bool,  // for that Enter, so this year's map and forecast haven't been shown yet
+  tried: Plan? = none,  // the last that "try" showed this year
   flowerings: List<Street> = [],  // a street for each memory that has been told
   has_quit: Bool = false,
 }
@@ -85,15 +86,27 @@ fn Session.details(self, street: Street) -> Text {
   board.street_details(@game.town, street, @game.year(), @game.forecast)
 }
 
-fn Session.sow(edit self, shares: [Share]) -> Text {
-  if @is_waiting { fail Mistake.too_soon }
-
+fn Session.play(edit self, plan: Plan) -> Text {
   before = @game.town.streets_of(:flowers)
-  report = @game.play(commands.make_plan(shares, @game.town, :flowers, @game.forecast))
+  report = @game.play(plan)
+  @tried = none
   @is_waiting = @pauses
   memories = @remember(before)
   "\n{story.year_told(report, @game.town)}{story.losses(before, @game.town)}"
     + "{memories}{story.whole_hill(before, @game.town)}\n{@what_comes_next()}"
+}
+
+fn Session.sow(edit self, shares: [Share]) -> Text {
+  if @is_waiting { fail Mistake.too_soon }
+
+  @play(commands.make_plan(shares, @game.town, :flowers, @game.forecast))
+}
+
+fn Session.go(edit self) -> Text {
+  if @is_waiting { fail Mistake.too_soon }
+
+  plan = @tried else fail Mistake.nothing_tried
+  @play(plan)
 }
 
 fn Session.odds(self) -> Text {
@@ -124,11 +137,12 @@ fn Session.guessed_plan(self, guess: List<Text>?) -> Plan {
   }
 }
 
-fn Session.weigh(self, order: [Share], guess: List<Text>?) -> Text {
+fn Session.weigh(edit self, order: [Share], guess: List<Text>?) -> Text {
   if @is_waiting { fail Mistake.too_soon }
 
   flowers = @legal_plan(:flowers, order)
   creeper = @guessed_plan(guess)
+  @tried = flowers
   outlook.supposing(@game.town, @game.year(), @game.forecast, Plans { flowers, creeper })
 }
 
@@ -136,6 +150,7 @@ fn Session.obey(edit self, line: Str) -> Text {
   match commands.parse(line) {
     :sow(shares) => @sow(shares)
     :weigh(order, guess) => @weigh(order, guess) + @prompt()
+    :go => @go()
     :odds => @odds() + @prompt()
     :look(street) => @details(street) + @prompt()
     :layers => Street.all.map(street => "{@details(street)}\n").join("") + @prompt()
@@ -160,9 +175,13 @@ fn explain(refusal: Refusal) -> Text {
   }
 }
 
-// The plan that a line asks for, if it's an order that can be read. This is for claims to name.
+// The plan that a line asks for, if it's an order that can be read, or "go" for one that was tried.
+// This is for claims to name.
 fn Session.plan_in(self, line: Str) -> Plan? {
-  :sow(shares) = commands.parse(line) catch _ { return none } else return none
+  command = commands.parse(line) catch _ { return none }
+  if command is :go { return @tried }
+
+  :sow(shares) = command else return none
   commands.make_plan(shares, @game.town, :flowers, @game.forecast) catch _ { none }
 }
 

@@ -127,6 +127,8 @@ table Typed | line: Str {
   nonsense  | "y"
   odds      | "odds"
   trial     | "try rest 1 4"
+  bad_guess | "try rest 4 1 against 1 1 1"
+  go        | "go"
   look      | "e"
   layers    | "layers"
   map       | "map"
@@ -150,9 +152,10 @@ test "whatever I type, I see a year's map and forecast before I'm asked to sow i
       and screen.contains(board.forecast_lines(game.forecast, game.town.layout))
     expect screen.ends_with("Press Enter for year {game.year()}.\n") == not has_seen
 
+    has_tried = screen.contains("Type 'go' to sow it.")
     reply = session.reply(typed.line)
     has_played = session.game.years_played > game.years_played
-    expect has_played == (typed is :order and has_seen)
+    expect has_played == (has_seen and (typed is :order or (typed is :go and has_tried)))
     if typed is :enter { expect reply.starts_with("== Year {game.year()} of 12 ==") }
     screen = if has_played { reply } else { screen + reply }
   }
@@ -182,7 +185,7 @@ test "'odds' gives each hoard's chance of waking" {
 
 test "a year can't be weighed until its map has been shown" {
   var session = Session(Game(7), pauses: true)
-  expect session.reply(each("odds", "try 4 3 3", "try 1 1 1"))
+  expect session.reply(each("odds", "go", "try 4 3 3", "try 1 1 1"))
     == "Nothing is sown yet. Look at this year's map and forecast first.\nPress Enter for year 1.\n"
 }
 
@@ -200,6 +203,7 @@ test "'try' shows both moves and their chances" {
       More streets: you 0%, creeper 0%
       Chance of waking this year
         E year 1: 13% that 3* 3# wake as 3* 3#
+      Nothing is sown yet. Type 'go' to sow it.
 
       """
       + session.prompt()
@@ -232,4 +236,40 @@ test "a bad guess is refused in words about the creeper" {
     ("4 3 3 z", "Name a street by its letter, from A to I."),
   )
   expect session.reply("try 4 3 3 against {guess}") == "{advice}\n{session.prompt()}"
+}
+
+test "'go' plays the last order that was accepted, and only in its own year" {
+  var session = Session(Game(49)), twin = Session(Game(49))
+  expect session.reply("go") == "Try an order first.\n{session.prompt()}"
+  for line in [
+    "try 10 0 0",
+    "try 2 2 6 d",
+    "try 5 5 0 against 5 5 5",
+    "try 1 1 1",
+    "1 1 1",
+    "map",
+  ] {
+    _ = session.reply(line)
+  }
+
+  ending = each("go", "2 2 6 d")
+  expect session.reply(ending) == twin.reply("2 2 6 d")
+  expect session.reply("go") == "Try an order first.\n{session.prompt()}"
+}
+
+test "a game that's weighed and played by 'go' goes just as one that's typed" (
+  number: u32,
+  orders: [(Order, Order); 12],
+) {
+  var session = Session(Game(number)), twin = Session(Game(number))
+  for (dropped, order) in orders {
+    line = order.line(twin.game.town)
+    _ = (session.reply("try {dropped.line(twin.game.town)}"), session.reply("odds"))
+    shown = session.reply("try {line}")
+    told = session.reply("go")
+    expect told == twin.reply(line)
+
+    (my_move, _) = told.cut_text("Creeper:")
+    expect shown.contains("{my_move}Creeper:")
+  }
 }
