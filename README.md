@@ -32,6 +32,18 @@ so any of the first three lines is a first move:
     e                                           list the layers of street E
     layers, map, rules, help, quit
 
+You can weigh a year before you play it:
+
+    odds                                        each buried hoard's chance of waking this year
+    try 4 3 3                                   where any order would put your seed, and your chances
+    try 4 3 3 against bloom 3 e, wind rest      the same, with your own guess at the creeper's order
+    go                                          play the last order that `try` accepted this year
+
+`try` gives each side's chance of covering each street and of ending the year ahead, and then the
+`odds` with both moves' seed buried. The chances cover every weather that the forecast allows, but
+the creeper's move is only a guess: unless you give one, it splits its seed as the prompt would
+suggest. After `go` it makes its own move.
+
 ## What's proved
 The numbers are those of the rules in NOTES.md. Each proof is about calls that return: that the game
 never crashes is only tested.

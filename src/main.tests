@@ -34,7 +34,20 @@ test "a game without a number can be played again by the one that it prints" wit
 
 test "looking around and making mistakes cost nothing" with scenarios {
   with_game(() => {
-    line = each("", "e", "layers", "rules", "help", "dance", "1 1 1", "99 0 0", "bury all i")
+    line = each(
+      "",
+      "e",
+      "layers",
+      "rules",
+      "help",
+      "dance",
+      "1 1 1",
+      "99 0 0",
+      "bury all i",
+      "odds",
+      "go",
+      "try 0 10 0",
+    )
     plain = transcript(whole_game())
     (_, some(moves)) = plain.cut_text("You:  ") else panic("a year was played")
     expect transcript("{line}\n{whole_game()}").ends_with(moves)
@@ -51,7 +64,7 @@ test "a refusal says what's wrong" with scenarios {
 
 test "everything fits a terminal of 80 columns" (number: u32) with scenarios {
   with_game(() => {
-    input = "help\nrules\n" + "layers\nrest 2 4\n".repeat(12)
+    input = "help\nrules\n" + "layers\nodds\ntry rest 2 4\nrest 2 4\n".repeat(12)
     expect transcript(input, "--game {number}").lines().all(line => line.size < 80)
   })
 }

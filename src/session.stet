@@ -38,7 +38,7 @@ fn Session.prompt(self) -> Text {
 
   order = commands.suggested_order(seed, @game.year())
   "You have {seed} seeds, and can reach {listed(reach.map(street => copy street.letter))}.\n"
-    + "Bloom, wind, bury? (such as '{order}', or 'help')\n"
+    + "Bloom, wind, bury? (such as '{order}', 'try {order}', 'odds' or 'help')\n"
 }
 
 fn Session.titled_map(self, title: Str) -> Text {

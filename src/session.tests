@@ -273,3 +273,9 @@ test "a game that's weighed and played by 'go' goes just as one that's typed" (
     expect shown.contains("{my_move}Creeper:")
   }
 }
+
+test "the prompt suggests an order to play or to try" {
+  var session = Session(Game(7))
+  expect session.opening()
+    .ends_with("Bloom, wind, bury? (such as '4 3 3', 'try 4 3 3', 'odds' or 'help')\n")
+}
