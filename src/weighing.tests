@@ -1,0 +1,265 @@
+// Sittings with "odds", "try" and "go", and the answers that the game's owner asked for.
+import ./game { Game }
+import ./session { Session }
+
+// The reply to a line, up to the prompt that has to follow it.
+fn Session.answer(edit self, line: Str) -> Text {
+  (answer, some(_)) = @reply(line).cut_text("\nYou have ") else panic("a prompt follows")
+  answer
+}
+
+// The two moves that a line led to.
+fn Session.moves_after(edit self, line: Str) -> Text {
+  @reply(line).trim_start().cut_text("\n\n").0
+}
+
+test "a first year is weighed, and then sown by 'go'" {
+  var session = Session(Game(7, :patient))
+  expect session.answer("odds") == "No seed is buried."
+  expect session.answer("try 4 3 3") == """
+    Suppose this is sown. The creeper's move is only a guess.
+    You:     bloom 1 in A, 2 in E, 1 in G; wind 3; bury 3 in E
+    Creeper: bloom 1 in C, 2 in E, 1 in I; wind 3; bury 3 in E
+    Chance of covering each street when the year ends
+    A you 100%, creeper 0%    B you 0%, creeper 0%      C you 0%, creeper 100%
+    D you 100%, creeper 0%    E you 0%, creeper 0%      F you 0%, creeper 100%
+    G you 100%, creeper 0%    H you 0%, creeper 0%      I you 0%, creeper 100%
+    More streets: you 0%, creeper 0%
+    Chance of waking this year
+      E year 1: 13% that 3* 3# wake as 3* 3#
+    Nothing is sown yet. Type 'go' to sow it.
+    """
+  expect session.moves_after("go") == """
+    You:     bloom 1 in A, 2 in E, 1 in G; wind 3; bury 3 in E
+    Creeper: bloom 1 in C, 2 in I; wind 2; bury 5 in E
+    """
+  expect session.answer("odds") == """
+    Chance of waking this year
+      E year 1: 10% that 3* 5# wake as 9* 15#
+    """
+}
+
+test "an order that's typed after 'try' is played, and leaves nothing for 'go'" {
+  var session = Session(Game(7, :grasping))
+  expect session.answer("try 4 3 3") == """
+    Suppose this is sown. The creeper's move is only a guess.
+    You:     bloom 1 in A, 2 in E, 1 in G; wind 3; bury 3 in E
+    Creeper: bloom 1 in C, 2 in E, 1 in I; wind 3; bury 3 in E
+    Chance of covering each street when the year ends
+    A you 100%, creeper 0%    B you 0%, creeper 0%      C you 0%, creeper 100%
+    D you 100%, creeper 0%    E you 0%, creeper 0%      F you 0%, creeper 100%
+    G you 100%, creeper 0%    H you 0%, creeper 0%      I you 0%, creeper 100%
+    More streets: you 0%, creeper 0%
+    Chance of waking this year
+      E year 1: 13% that 3* 3# wake as 3* 3#
+    Nothing is sown yet. Type 'go' to sow it.
+    """
+  expect session.answer("try 0 10 0") == """
+    Suppose this is sown. The creeper's move is only a guess.
+    You:     wind 10
+    Creeper: bloom 1 in C, 2 in E, 1 in I; wind 3; bury 3 in E
+    Chance of covering each street when the year ends
+    A you 70%, creeper 0%     B you 70%, creeper 0%     C you 70%, creeper 30%
+    D you 100%, creeper 0%    E you 12%, creeper 82%    F you 20%, creeper 80%
+    G you 10%, creeper 0%     H you 10%, creeper 0%     I you 10%, creeper 90%
+    More streets: you 92%, creeper 2%
+    Chance of waking this year
+      E year 1: 13% that 3# wake as 3#
+    Nothing is sown yet. Type 'go' to sow it.
+    """
+  _ = session.reply("4 3 3")
+  expect session.answer("go") == "Try an order first."
+}
+
+test "my own guesses change the chances, and not the creeper's move" {
+  var session = Session(Game(17))
+  _ = session.reply("rest 2 4")
+  expect session.answer("odds") == """
+    Chance of waking this year
+      E year 1: 24% that 4* 5# wake as 12* 15#
+    """
+  expect session.answer("try bloom 2 a, wind 1, bury rest e against bloom 3 e, wind rest") == """
+    Suppose this is sown. The creeper's move is only a guess.
+    You:     bloom 2 in A; wind 1; bury 10 in E
+    Creeper: bloom 3 in E; wind 9
+    Chance of covering each street when the year ends
+    A you 65%, creeper 0%     B you 7%, creeper 70%     C you 0%, creeper 98%
+    D you 100%, creeper 0%    E you 21%, creeper 79%    F you 5%, creeper 76%
+    G you 0%, creeper 30%     H you 17%, creeper 30%    I you 0%, creeper 97%
+    More streets: you 0%, creeper 96%
+    Chance of waking this year
+      E year 2: 45% that 10* wake as 10*
+      E year 1: 24% that 4* 5# wake as 12* 15#
+    Nothing is sown yet. Type 'go' to sow it.
+    """
+  expect session.answer("try rest 2 4 d against 0 rest 5 f") == """
+    Suppose this is sown. The creeper's move is only a guess.
+    You:     bloom 2 in B, 1 in D, 1 in E, 1 in G, 2 in H; wind 2; bury 4 in D
+    Creeper: wind 7; bury 5 in F
+    Chance of covering each street when the year ends
+    A you 30%, creeper 70%    B you 99%, creeper 0%     C you 0%, creeper 98%
+    D you 100%, creeper 0%    E you 90%, creeper 10%    F you 0%, creeper 100%
+    G you 70%, creeper 30%    H you 85%, creeper 0%     I you 0%, creeper 97%
+    More streets: you 76%, creeper 6%
+    Chance of waking this year
+      D year 2: 2% that 4* wake as 4*
+      E year 1: 24% that 4* 5# wake as 12* 15#
+      F year 2: 2% that 5# wake as 5#
+    Nothing is sown yet. Type 'go' to sow it.
+    """
+  expect session.moves_after("go") == """
+    You:     bloom 2 in B, 1 in D, 1 in E, 1 in G, 2 in H; wind 2; bury 4 in D
+    Creeper: bloom 2 in C, 1 in F; wind 3; bury 6 in E
+    """
+  expect session.answer("odds") == """
+    Chance of waking this year
+      D year 2: 0% that 4* wake as 12*
+      E year 2: 20% that 6# wake as 18#
+      E year 1: 20% that 4* 5# wake as 20* 25#
+    """
+}
+
+test "nothing that's refused leaves an order for 'go'" {
+  var session = Session(Game(7, :restless))
+  expect session.answer("go") == "Try an order first."
+  expect session.answer("try") == "I didn't follow that."
+  expect session.answer("try map") == "I didn't follow that."
+  expect session.answer("try 1 1 1") == "That adds up to 3, but you have 10 seeds to divide."
+  expect session.answer("try bloom rest c")
+    == "Cistern Road is too far from your flowers. Try a nearer street, or the wind."
+  expect session.answer("try 4 3 3 against") == "I didn't follow that."
+  expect session.answer("try 4 3 3 against 9 0 0")
+    == "That adds up to 9, but the creeper has 10 seeds to divide."
+  expect session.answer("try 4 3 3 against bloom rest a")
+    == "Almond Rise is too far from the creeper."
+  expect session.answer("try 4 3 3 against 11 0 rest")
+    == "That uses more seed than the creeper has, so there's no rest."
+  expect session.answer("try 1 1 1 against 9 0 0")
+    == "That adds up to 3, but you have 10 seeds to divide."
+  expect session.answer("go") == "Try an order first."
+}
+
+test "neither a bad guess nor a look around makes 'go' forget" {
+  var session = Session(Game(49))
+  expect session.answer("try 10 0 0") == """
+    Suppose this is sown. The creeper's move is only a guess.
+    You:     bloom 2 in A, 1 in D, 4 in E, 3 in G
+    Creeper: bloom 1 in C, 2 in E, 1 in I; wind 3; bury 3 in E
+    Chance of covering each street when the year ends
+    A you 86%, creeper 0%     B you 0%, creeper 20%     C you 0%, creeper 99%
+    D you 100%, creeper 0%    E you 69%, creeper 10%    F you 0%, creeper 100%
+    G you >99%, creeper 0%    H you 0%, creeper 50%     I you 0%, creeper 99%
+    More streets: you 7%, creeper 24%
+    Chance of waking this year
+      E year 1: 16% that 3# wake as 3#
+    Nothing is sown yet. Type 'go' to sow it.
+    """
+  expect session.answer("try 2 2 6 d") == """
+    Suppose this is sown. The creeper's move is only a guess.
+    You:     bloom 1 in A, 1 in G; wind 2; bury 6 in D
+    Creeper: bloom 1 in C, 2 in E, 1 in I; wind 3; bury 3 in E
+    Chance of covering each street when the year ends
+    A you 85%, creeper 0%     B you 0%, creeper 0%      C you 0%, creeper 99%
+    D you 100%, creeper 0%    E you 0%, creeper 100%    F you 0%, creeper 100%
+    G you 64%, creeper 0%     H you 0%, creeper 0%      I you 0%, creeper 99%
+    More streets: you <1%, creeper >99%
+    Chance of waking this year
+      D year 1: 2% that 6* wake as 6*
+      E year 1: 16% that 3# wake as 3#
+    Nothing is sown yet. Type 'go' to sow it.
+    """
+  expect session.answer("try 5 5 0 against 5 5 5")
+    == "That adds up to 15, but the creeper has 10 seeds to divide."
+  _ = session.reply("d")
+  _ = session.reply("map")
+  expect session.moves_after("go") == """
+    You:     bloom 1 in A, 1 in G; wind 2; bury 6 in D
+    Creeper: bloom 1 in C, 2 in E, 1 in I; wind 3; bury 3 in E
+    """
+  expect session.answer("go") == "Try an order first."
+}
+
+test "a slight chance isn't rounded away" {
+  var session = Session(Game(42))
+  _ = session.reply("rest 2 4")
+  _ = session.reply("rest 2 4")
+  expect session.answer("try rest 2 4") == """
+    Suppose this is sown. The creeper's move is only a guess.
+    You:     bloom 4 in A, 2 in H; wind 2; bury 4 in F
+    Creeper: bloom 3 in E, 2 in H, 1 in I; wind 4; bury 4 in F
+    Chance of covering each street when the year ends
+    A you >99%, creeper <1%   B you 0%, creeper 100%    C you 0%, creeper 100%
+    D you 80%, creeper 8%     E you 0%, creeper 100%    F you 0%, creeper 100%
+    G you 76%, creeper 0%     H you 0%, creeper 0%      I you 0%, creeper 100%
+    More streets: you 0%, creeper 100%
+    Chance of waking this year
+      D year 1: <1% that 4* wake as 20*
+      F year 3: 19% that 4* 4# wake as 4* 4#
+      F year 1: 15% that 4# wake as 20#
+    Nothing is sown yet. Type 'go' to sow it.
+    """
+}
+
+test "the last year is weighed with all of its hoards" {
+  var session = Session(Game(2, :patient))
+  for year in 1..=11 {
+    _ = session.reply(if year <= 4 { "rest 2 5" } else { "rest 3 0" })
+  }
+
+  expect session.answer("odds") == """
+    Chance of waking this year
+      D year 6: 30% that 3# wake as 39#
+      D year 5: 27% that 3# wake as 45#
+      D year 4: 9% that 5* 6# wake as 85* 102#
+      D year 3: 9% that 5* 6# wake as 95* 114#
+      D year 2: 9% that 5* 6# wake as 105* 126#
+      D year 1: 9% that 5* wake as 115*
+      E year 7: 6% that 3# wake as 33#
+      F year 1: 15% that 5# wake as 115#
+    """
+  expect session.answer("try rest 4 0") == """
+    Suppose this is sown. The creeper's move is only a guess.
+    You:     bloom 1 in B, 1 in C, 7 in D, 1 in F, 1 in G, 1 in H, 1 in I; wind 4
+    Creeper: bloom 6 in C, 1 in D; wind 3
+    Chance of covering each street when the year ends
+    A you 64%, creeper 36%    B you 91%, creeper 8%     C you 9%, creeper 90%
+    D you 0%, creeper 83%     E you 58%, creeper 42%    F you 77%, creeper 20%
+    G you 64%, creeper 36%    H you 61%, creeper 17%    I you 85%, creeper 15%
+    More streets: you 58%, creeper 42%
+    Chance of waking this year
+      D year 6: 30% that 3# wake as 39#
+      D year 5: 27% that 3# wake as 45#
+      D year 4: 9% that 5* 6# wake as 85* 102#
+      D year 3: 9% that 5* 6# wake as 95* 114#
+      D year 2: 9% that 5* 6# wake as 105* 126#
+      D year 1: 9% that 5* wake as 115*
+      E year 7: 6% that 3# wake as 33#
+      F year 1: 15% that 5# wake as 115#
+    Nothing is sown yet. Type 'go' to sow it.
+    """
+  expect session.answer("try 0 rest 2") == """
+    Suppose this is sown. The creeper's move is only a guess.
+    You:     wind 15; bury 2 in F
+    Creeper: bloom 6 in C, 1 in D; wind 3
+    Chance of covering each street when the year ends
+    A you 66%, creeper 34%    B you 65%, creeper 35%    C you 17%, creeper 83%
+    D you 0%, creeper 100%    E you 65%, creeper 35%    F you 79%, creeper 21%
+    G you 74%, creeper 24%    H you 85%, creeper 15%    I you 85%, creeper 15%
+    More streets: you 60%, creeper 38%
+    Chance of waking this year
+      D year 6: 30% that 3# wake as 39#
+      D year 5: 27% that 3# wake as 45#
+      D year 4: 9% that 5* 6# wake as 85* 102#
+      D year 3: 9% that 5* 6# wake as 95* 114#
+      D year 2: 9% that 5* 6# wake as 105* 126#
+      D year 1: 9% that 5* wake as 115*
+      E year 7: 6% that 3# wake as 33#
+      F year 12: 79% that 2* wake as 2*
+      F year 1: 15% that 5# wake as 115#
+    Nothing is sown yet. Type 'go' to sow it.
+    """
+  expect session.moves_after("go") == """
+    You:     wind 15; bury 2 in F
+    Creeper: bloom 6 in C, 1 in D; wind 3
+    """
+}
