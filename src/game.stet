@@ -55,7 +55,7 @@ pub fn Game.winner(self) -> Side? {
 pub data Report { year: Year, plans: Plans, weather: Weather, events: Events }
 
 // `Town.pass_year` in a form that a claim can call.
-fn replayed(take town: Town, year: Year, plans: Plans, weather: Weather) -> (Town, Events) {
+pub fn replayed(take town: Town, year: Year, plans: Plans, weather: Weather) -> (Town, Events) {
   proved require town.allows(:flowers, plans.flowers) and town.allows(:creeper, plans.creeper)
 
   var after = town

@@ -45,6 +45,8 @@ fn for_each_side(chances: Tally) -> Text {
 
 // The answer to "try".
 pub fn supposing(town: Town, year: Year, forecast: Forecast, plans: Plans) -> Text {
+  proved require town.allows(:flowers, plans.flowers) and town.allows(:creeper, plans.creeper)
+
   chances = weigh(town, year, forecast, plans)
   var text = "Suppose this is sown. The creeper's move is only a guess.\n{story.moves(plans)}"
     + "Chance of covering each street when the year ends\n"

@@ -121,6 +121,8 @@ pub const certain = ticket_count * ticket_count * ticket_count * ticket_count
 pub type Chance = Size where it <= certain
 
 pub fn every_weather() -> List<Weather> {
+  claim every weather: Weather { result.count_of(weather) == 1 }
+
   var all = List<Weather>()
   for ashfall in Ashfall.all {
     for wind in Row.all {
@@ -134,6 +136,11 @@ pub fn every_weather() -> List<Weather> {
 }
 
 pub fn Forecast.chance_of(self, weather: Weather) -> Chance {
+  // It's the product of the four percentages that are shown.
+  claim result * 100 * 100 * 100 * 100
+    == certain * @ashfall.percent(weather.ashfall) * @wind.percent(weather.wind)
+      * @rain.percent(weather.rain) * @ghaut.percent(weather.ghaut)
+
   @ashfall.tickets.count(ticket => ticket == weather.ashfall)
     * @wind.tickets.count(ticket => ticket == weather.wind)
     * @rain.tickets.count(ticket => ticket == weather.rain)
