@@ -20,6 +20,8 @@ pub type Session {
   flowerings: List<Street> = [],  // a street for each memory that has been told
   has_quit: Bool = false,
 }
+  // So "go" is never refused once it's been offered.
+  claim if @tried is some(plan) { not @is_waiting and @game.town.allows(:flowers, plan) }
 
 pub fn Session.new(take game: Game, pauses: Bool = false) -> Session {
   Session { game, pauses, is_waiting: pauses }
@@ -185,6 +187,22 @@ fn Session.plan_in(self, line: Str) -> Plan? {
   commands.make_plan(shares, @game.town, :flowers, @game.forecast) catch _ { none }
 }
 
+// The two moves that a line supposes, if it's a "try" whose order and guess are both legal.
+// This is for claims to name.
+fn Session.trial_in(self, line: Str) -> Plans? {
+  :weigh(order, guess) = commands.parse(line) catch _ { return none } else return none
+  flowers = @legal_plan(:flowers, order) catch _ { return none }
+  creeper = @guessed_plan(guess) catch _ { return none }
+  Plans { flowers, creeper }
+}
+
+// `Game.play` in a form that a claim can call.
+fn played(take game: Game, plan: Plan) -> Game? {
+  var after = game
+  _ = after.play(plan) catch _ { return none }
+  after
+}
+
 pub fn Session.reply(edit self, line: Str) -> Text {
   require not @is_over()
 
@@ -194,8 +212,18 @@ pub fn Session.reply(edit self, line: Str) -> Text {
       and (old self).plan_in(line) is some(plan)
       and (old @game).town.allows(:flowers, plan) {
     @game.years_played == old @game.years_played + 1
+      and played(old @game, plan) is some(after)
+      and identical(@game, after)
   } else {
     identical(@game, old @game) and @flowerings == old @flowerings
+  }
+
+  // What "go" would play is the order that was last shown, and it's forgotten with the year.
+  claim if not old @is_waiting and (old self).trial_in(line) is some(plans) {
+    @tried == plans.flowers
+      and result == outlook.supposing(@game.town, @game.year(), @game.forecast, plans) + @prompt()
+  } else {
+    @tried == if @game.years_played == old @game.years_played { old @tried } else { none }
   }
 
   @obey(line) catch e {
@@ -206,5 +234,22 @@ pub fn Session.reply(edit self, line: Str) -> Text {
     }
 
     paragraph(problem) + @prompt()
+  }
+}
+
+// `Session.reply` in a form that a claim can call.
+fn answer_to(line: Str, take session: Session) -> Text {
+  var after = session
+  after.reply(line)
+}
+
+// Two games that look alike get the same answers, whatever their dice and their creepers.
+pub proof fn weighing_gives_nothing_away(one: Session, other: Session, line: Str) {
+  require not one.is_over() and not other.is_over() and one.is_waiting == other.is_waiting
+  require one.game.town == other.game.town and one.game.forecast == other.game.forecast
+  require one.game.years_played == other.game.years_played
+
+  claim if commands.parse(line) returns command and command is :odds | :weigh(_, _) {
+    answer_to(line, one) == answer_to(line, other)
   }
 }
