@@ -25,3 +25,29 @@ done
 grep -q "I didn't follow that" out
 grep -q 'That adds up to 13107000000' out
 grep -q 'Year 2 of 12' out
+
+# Every year can be weighed, even once a side has no street to sow, and then 'go' plays it.
+for number in $(seq 1 25); do
+  for move in 'rest 2 4' '0 0 rest'; do
+    yes "odds
+try wind all against 0 0 rest
+try $move
+go" | head -n 48 | "$PROGRAM" --game "$number" > out
+    grep -q '^Twelve years have passed' out
+    test "$(grep -c '^Suppose this is sown' out)" -eq 24
+    if grep -q '.\{80\}' out; then
+      echo "weighing game $number has a line that's too wide"
+      exit 1
+    fi
+  done
+done
+
+# An order and a guess with 200,000 shares each are read, and the guess is refused.
+{
+  printf 'try wind all '
+  yes 'bury 0 bloom 0' | head -n 100000 | tr '\n' ' '
+  printf 'against '
+  yes 'bury 65535 bloom 65535' | head -n 100000 | tr '\n' ' '
+  echo
+} | timeout 20 "$PROGRAM" --game 7 > out
+grep -q 'That adds up to 13107000000, but the creeper has 10' out
