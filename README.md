@@ -70,9 +70,19 @@ never crashes is only tested.
 - **Your plan is accepted just when it's legal** (5). It has to use nine seeds and one more for each
   street that you cover, and bloom or bury only in or beside a street where you have a plant, a
   balcony or a roof.
-- **A line that isn't a legal order changes nothing in the game** (5), not even the dice. Nor does
-  an order that's typed while the game waits for Enter. An order's plan has as many seeds as you
-  ordered. Reading the line, and which street and use each seed goes to, are only tested.
+- **Only a legal order, or `go` for one, changes the game** (5, 9). Any other line, such as `odds`
+  or `try`, leaves even the dice alone. So does an order that's typed while the game waits for
+  Enter. An order's plan has as many seeds as you ordered. Reading the line, and which street and
+  use each seed goes to, are only tested.
+- **A chance counts just the weathers in which the thing happens** (8). Each weather is taken once,
+  at the product of its four percentages, and the two moves are played in it by the game's own
+  rules. Which hoards are listed, the creeper's supposed move, rounding and putting the chances
+  into words are only tested.
+- **`odds` and `try` give nothing away** (9). Two games with the same town, year and forecast get
+  the same answers, whatever their dice and their creepers.
+- **`go` sows the order that `try` last answered** (10), just as if you'd typed it. No refused line
+  changes that order, and it's forgotten as soon as a year is played. Putting it into words is only
+  tested.
 - **Twelve years, and most streets wins** (6). Each accepted plan takes one year, and the game is
   over after twelve. The winner has more plants in more streets, counting balconies as two and
   roofs as four. Announcing it, and leaving the program then, are only tested.
@@ -83,6 +93,7 @@ never crashes is only tested.
 - Every street that flowers tells its next memory (7).
 - Blooms, wind, smothering, floods, thinning and climbing. Whole games are compared with a plain
   model of the hill, in src/model.tests, which has its own numbers and calls none of the rules.
+- The chances match those of drawing all 10,000 sets of tickets on that plain hill.
 - The sides fare the same if they trade moves in a mirror.
 - The weather comes as often as the forecast says, line by line and all four lines together. Over
   a thousand games, bets that go by the year, last year's rain or the ash's odds don't beat it.
