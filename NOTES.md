@@ -1,5 +1,8 @@
 # Notes
 
+## Open question
+What should `again` do when last year's sowing can't be repeated, because I have too few seeds or a street is out of reach? The ticket doesn't say. Trimming or moving seed would break rule 11, and playing it anyway would break rule 3 or 5, so for now it's refused.
+
 ## Rules that must always hold
 1. My buried seed stays exactly where I left it, in its own year's layer, until the rain reaches it.
 2. Rain wears layers away from the top only, and wakes all the seed that it uncovers and no other.
@@ -11,6 +14,8 @@
 8. Every chance that `odds` or `try` shows is the true one for the moves shown, by the forecast and all of the year's rules.
 9. `odds` and `try` change nothing in the game, and give nothing away. Their answers depend on neither the weather to come nor the creeper's real move or temperament.
 10. `go` sows exactly the order that I was last shown, and never one from an earlier year.
+11. `again` blooms and buries just what I did last year, street by street.
+12. A year played by `again` goes exactly as if I'd typed that order in full.
 
 ## Other rules
 The game's own `rules` page (src/guide.stet) gives the order of a year and its numbers. Beyond that:
@@ -30,10 +35,13 @@ The game's own `rules` page (src/guide.stet) gives the order of a year and its n
 - Unless I give a guess, `try` supposes that the creeper plays the prompt's split of its own seed, with no street named.
 - A guess is refused as an order is, but in words about the creeper. Any fault in my order is told first, even if the guess is missing or can't be read.
 - A `try` that's refused, even just for its guess, leaves `go` with the order that it had.
+- If last year's sowing can't be repeated, `again` and `try again` are refused in the same words as that order typed out with `wind rest`. Too few seeds is told before a street out of reach.
+- In year 1, `again` and `try again` say "There's no last year to repeat."
+- `again` is a whole order, and only mine. It takes no street or number, and can't be a guess at the creeper's order.
 - Chances are rounded to the nearest percent, and a half goes to the even one. Only the impossible is 0% and only the certain is 100%: the rest are "<1%" and ">99%".
 - A street has three memories. It tells the next each time that it flowers, and then starts over.
 - A memory is of ordinary life, and never of the disaster. Nobody in one is real.
 - A game's number gives the same weather however it's played.
-- On a terminal, the game waits for Enter before each year's map, and refuses any order, `odds`, `try` or `go` until it has shown that map. Other commands work meanwhile.
+- On a terminal, the game waits for Enter before each year's map, and refuses any order, `again`, `odds`, `try` or `go` until it has shown that map. Other commands work meanwhile.
 - On a terminal, the plants are coloured unless NO_COLOR is set.
 - The end of the input leaves the game, as `quit` does. Nothing is saved.
