@@ -13,8 +13,10 @@ pub type Amount = seeds(u16) | rest
 // One part of an order, such as "bury 3 in E".
 pub data Share { way: Way, amount: Amount, street: Street? = none }
 
+pub type Order = shares(List<Share>) | again
+
 pub type Command =
-  | sow(List<Share>)
+  | sow(Order)
   | weigh(order: List<Share>, guess: List<Text>?)
   | go
   | odds
@@ -36,6 +38,7 @@ pub table Mistake | advice: Str {
   overspent       | "That uses more seed than you have, so there's no rest."
   too_soon        | "Nothing is sown yet. Look at this year's map and forecast first."
   nothing_tried   | "Try an order first."
+  no_last_year    | "There's no last year to repeat."
 }
 
 // A street goes by its letter or the first word of its name.
@@ -93,16 +96,21 @@ fn parse_long_order(words: [Text]) -> List<Share> {
   shares
 }
 
-fn parse_order(words: [Text]) -> List<Share> {
+fn parse_shares(words: [Text]) -> List<Share> {
   first = words.first() else fail Mistake.unknown_word
   if is_amount(first) { parse_short_order(words) } else { parse_long_order(words) }
+}
+
+// Reads the player's own order, which unlike a guess may be "again".
+fn parse_order(words: [Text]) -> Order {
+  if words is ["again"] { :again } else { :shares(parse_shares(words)) }
 }
 
 // Reads what follows "try". Any guess is left as words, since a fault in it is only told once the
 // order has proved legal.
 fn parse_trial(words: [Text]) -> Command {
-  at = words.find_where(word => word == "against") else return :weigh(parse_order(words), none)
-  :weigh(parse_order(words[..at]), copy words[at + 1..])
+  at = words.find_where(word => word == "against") else return :weigh(parse_shares(words), none)
+  :weigh(parse_shares(words[..at]), copy words[at + 1..])
 }
 
 // Drops the commas, and the words that only make a line read well, as in "bury 3 in Bell Lane".
@@ -139,7 +147,7 @@ pub fn suggested_order(seed: Size, year: Year) -> Text {
 // Reads the player's guess at the creeper's order. With none, it's the one that the prompt would
 // suggest for the creeper's seed.
 pub fn parse_guess(guess: List<Text>?, seed: Size, year: Year) -> List<Share> {
-  parse_order(guess else words_of(suggested_order(seed, year)))
+  parse_shares(guess else words_of(suggested_order(seed, year)))
 }
 
 fn Amount.or_rest(self, rest: Size) -> Size {
@@ -186,4 +194,12 @@ pub fn make_plan(shares: [Share], town: Town, side: Side, forecast: Forecast) ->
 
   add_blooms(edit plan, loose_blooms, town, side, forecast)
   plan
+}
+
+// The plan for "again": the same blooms and burials, with the rest of the seed on the wind.
+// Its streets may now be out of reach, which is for the game to say.
+pub fn repeat_plan(last_sown: Plan?, seed: Size) -> Plan {
+  last = last_sown else fail Mistake.no_last_year
+  wind = Size.of(seed - last.bloom.sum() - last.bury.sum()) else fail Mistake.overspent
+  Plan { ..last, wind }
 }

@@ -1,13 +1,14 @@
 import random
 
 fn plan_for(line: Str) -> Plan {
-  :sow(shares) = parse(line) else panic("the line is an order")
+  :sow(:shares(shares)) = parse(line) else panic("the line is an order")
   var rng = random.new(1)
   make_plan(shares, Town(:hourglass), :flowers, Forecast.first(edit rng))
 }
 
 expect parse("  ") == :map
 expect parse("QUIT") == :quit
+expect parse("Again") == :sow(:again)
 expect parse("e") == :look(:exchange)
 expect parse("look at Bell Lane") == :look(:bell)
 expect parse("4 3 3 g") == parse("Bloom 4, wind 3 and bury 3 in Guava Alley")
@@ -55,17 +56,17 @@ test "an order's seed is neither lost nor moved to another use" (
   expect plan.bury.sum() == bury and plan.bury[Int(street)] == bury
 }
 
-data Order { way: Way, seeds: u8, street: Street }
+data Part { way: Way, seeds: u8, street: Street }
 
-test "a long order puts each share just where it says" (first: Order, others: List<Order>) {
+test "a long order puts each share just where it says" (first: Part, others: List<Part>) {
   var line = "", wanted = Plan {}
-  for order in [first] + others {
-    line += "{order.way} {order.seeds} "
-    if order.way is not :wind { line += "in {order.street.title}, " }
-    match order.way {
-      :bloom => wanted.bloom[Int(order.street)] += order.seeds
-      :wind => wanted.wind += order.seeds
-      :bury => wanted.bury[Int(order.street)] += order.seeds
+  for part in [first] + others {
+    line += "{part.way} {part.seeds} "
+    if part.way is not :wind { line += "in {part.street.title}, " }
+    match part.way {
+      :bloom => wanted.bloom[Int(part.street)] += part.seeds
+      :wind => wanted.wind += part.seeds
+      :bury => wanted.bury[Int(part.street)] += part.seeds
     }
   }
 

@@ -13,6 +13,7 @@ pub type Game {
   pub readonly town: Town,
   pub readonly temperament: Temperament,
   pub readonly years_played: Size = 0,
+  pub readonly last_sown: Plan? = none,  // by the flowers, in the year before this one
   pub readonly forecast: Forecast,
   rng: Rng,
 } where years_played <= last_year
@@ -112,6 +113,7 @@ pub fn Game.play(edit self, flowers: Plan) -> Report {
   weather = @forecast.draw(edit @rng)
   events = @town.pass_year(year, plans, weather)
   @years_played = year
+  @last_sown = flowers
   if year < last_year { @forecast = @forecast.next(year + 1, edit @rng) }
   Report { year, plans, weather, events }
 }

@@ -46,6 +46,7 @@ test "looking around and making mistakes cost nothing" with scenarios {
       "bury all i",
       "odds",
       "go",
+      "again",
       "try 0 10 0",
     )
     plain = transcript(whole_game())

@@ -1,7 +1,7 @@
 // A sitting at the game: each line that the player types gets some whole lines in reply.
 import ./ash { last_year }
 import ./board
-import ./commands { Mistake, Share }
+import ./commands { Mistake, Order, Share }
 import ./game { Game }
 import ./guide
 import ./outlook
@@ -98,10 +98,17 @@ fn Session.play(edit self, plan: Plan) -> Text {
     + "{memories}{story.whole_hill(before, @game.town)}\n{@what_comes_next()}"
 }
 
-fn Session.sow(edit self, shares: [Share]) -> Text {
+fn Session.plan_for(self, order: Order) -> Plan {
+  match order {
+    :shares(shares) => commands.make_plan(shares, @game.town, :flowers, @game.forecast)
+    :again => commands.repeat_plan(@game.last_sown, @game.town.seed(:flowers))
+  }
+}
+
+fn Session.sow(edit self, order: Order) -> Text {
   if @is_waiting { fail Mistake.too_soon }
 
-  @play(commands.make_plan(shares, @game.town, :flowers, @game.forecast))
+  @play(@plan_for(order))
 }
 
 fn Session.go(edit self) -> Text {
@@ -150,7 +157,7 @@ fn Session.weigh(edit self, order: [Share], guess: List<Text>?) -> Text {
 
 fn Session.obey(edit self, line: Str) -> Text {
   match commands.parse(line) {
-    :sow(shares) => @sow(shares)
+    :sow(order) => @sow(order)
     :weigh(order, guess) => @weigh(order, guess) + @prompt()
     :go => @go()
     :odds => @odds() + @prompt()
@@ -183,8 +190,8 @@ fn Session.plan_in(self, line: Str) -> Plan? {
   command = commands.parse(line) catch _ { return none }
   if command is :go { return @tried }
 
-  :sow(shares) = command else return none
-  commands.make_plan(shares, @game.town, :flowers, @game.forecast) catch _ { none }
+  :sow(order) = command else return none
+  @plan_for(order) catch _ { none }
 }
 
 // The two moves that a line supposes, if it's a "try" whose order and guess are both legal.

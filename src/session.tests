@@ -51,16 +51,16 @@ test "a street tells its next memory just when the flowers come to cover it" {
 
 // Every side has at least nine seeds, so any of these is a legal move.
 type Few = Int where 0 <= it <= 4
-data Order { wind: Few, bury: Few, street: Street }
+data Move { wind: Few, bury: Few, street: Street }
 
-fn Order.line(self, town: Town) -> Text {
+fn Move.line(self, town: Town) -> Text {
   place = if town.reaches(:flowers, @street) { @street.letter } else { "" }
   "rest {@wind} {@bury} {place}"
 }
 
 test "the screen tells the year that was played, and shows the hill and forecast that count" (
   number: u32,
-  orders: [Order; 12],
+  orders: [Move; 12],
 ) {
   var session = Session(Game(number)), twin = Game(number)
   var screen = session.opening()
@@ -259,7 +259,7 @@ test "'go' plays the last order that was accepted, and only in its own year" {
 
 test "a game that's weighed and played by 'go' goes just as one that's typed" (
   number: u32,
-  orders: [(Order, Order); 12],
+  orders: [(Move, Move); 12],
 ) {
   var session = Session(Game(number)), twin = Session(Game(number))
   for (dropped, order) in orders {

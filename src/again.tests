@@ -1,0 +1,149 @@
+// Sittings with "again", and the answers that the game's owner asked for.
+import ./game { Game }
+import ./session { Session }
+
+// The "You:" line of a reply that tells a year, unwrapped and without its label.
+fn sown_in(reply: Str) -> Text? {
+  moves = try reply.strip_prefix("\nYou:")
+  moves.cut_text("Creeper:").0.words().list().join(" ")
+}
+
+fn Session.sown_by(edit self, line: Str) -> Text {
+  sown_in(@reply(line)) else panic("a year was played")
+}
+
+// What's said to a line that's refused. The prompt has to follow, with the year as it was.
+fn Session.refusal_of(edit self, line: Str) -> Text {
+  map = @reply("map")
+  (refusal, some(prompt)) = @reply(line).cut_text("\nYou have ") else panic("a prompt follows")
+  expect map.ends_with("\nYou have {prompt}") and @reply("map") == map
+  refusal
+}
+
+test "seed that was placed for me goes back to the same streets" {
+  var session = Session(Game(7))
+  expect session.sown_by("4 3 3") == "bloom 1 in A, 2 in E, 1 in G; wind 3; bury 3 in E"
+  expect session.sown_by("again") == "bloom 1 in A, 2 in E, 1 in G; wind 6; bury 3 in E"
+}
+
+test "an order that was only tried, or was refused, isn't repeated" {
+  var session = Session(Game(17))
+  _ = session.sown_by("bloom 2 a, bloom 3 d, bury 2 e, bury 1 g, wind rest")
+  _ = (session.reply("try 0 0 rest"), session.refusal_of("1 1 1"))
+  expect session.sown_by("again") == "bloom 2 in A, 3 in D; wind 3; bury 2 in E, 1 in G"
+  expect session.refusal_of("go") == "Try an order first."
+  expect session.sown_by("again") == "bloom 2 in A, 3 in D; wind 3; bury 2 in E, 1 in G"
+}
+
+test "a new order replaces the one to repeat" {
+  var session = Session(Game(42, :grasping))
+  expect session.sown_by("wind all") == "wind 10"
+  expect session.sown_by("again") == "wind 13"
+  expect session.sown_by("bloom 4 d, wind rest") == "bloom 4 in D; wind 12"
+  expect session.sown_by("again") == "bloom 4 in D; wind 10"
+}
+
+test "'again' may leave nothing for the wind" {
+  var session = Session(Game(3, :patient))
+  expect session.sown_by("bury all d") == "bury 10 in D"
+  expect session.sown_by("again") == "bury 10 in D"
+}
+
+test "the wind takes up each change in my seed, to the end of the game" {
+  var session = Session(Game(2, :patient))
+  _ = session.sown_by("4 2 4")
+  for wind in [4, 5, 5, 6, 4, 4, 4, 4, 3, 2, 7] {
+    expect session.sown_by("again") == "bloom 1 in A, 2 in E, 1 in G; wind {wind}; bury 4 in D"
+  }
+
+  expect session.is_over()
+}
+
+test "the first year has nothing to repeat, even after a 'try'" {
+  var session = Session(Game(7, :restless))
+  line = "again"
+  expect session.refusal_of(line) == "There's no last year to repeat."
+  expect session.refusal_of("go") == "Try an order first."
+  _ = session.reply("try 4 3 3")
+  expect session.refusal_of(line) == "There's no last year to repeat."
+  expect session.sown_by("go") == "bloom 1 in A, 2 in E, 1 in G; wind 3; bury 3 in E"
+  expect session.sown_by("Again") == "bloom 1 in A, 2 in E, 1 in G; wind 6; bury 3 in E"
+}
+
+test "'again' is a whole order, and only mine" {
+  var session = Session(Game(7, :restless))
+  if each(false, true) { _ = session.sown_by("4 3 3") }
+  line = each("again e", "again 2", "try rest 3 3 against again")
+  expect session.refusal_of(line) == "I didn't follow that."
+}
+
+test "'again' has to wait for the year's map" {
+  var session = Session(Game(7), pauses: true)
+  line = "again"
+  for year in 1..=2 {
+    expect session.reply(line)
+      == "Nothing is sown yet. Look at this year's map and forecast first.\n"
+        + "Press Enter for year {year}.\n"
+    _ = (session.reply(""), session.sown_by("rest 3 3"))
+  }
+}
+
+test "with too few seeds, 'again' is refused and not trimmed" {
+  var session = Session(Game(1))
+  expect session.reply("bury all d").contains("You have 9 seeds")
+  line = "again"
+  expect session.refusal_of(line) == "That uses more seed than you have, so there's no rest."
+}
+
+test "with a street out of reach, 'again' is refused and not moved" {
+  var session = Session(Game(24))
+  _ = (session.sown_by("4 3 3"), session.sown_by("bury 2 i, wind rest"))
+  _ = session.reply("try bloom 1 a, wind rest")
+  line = "again"
+  expect session.refusal_of(line)
+    == "Indigo Wharf is too far from your flowers. Try a nearer street, or the wind."
+  expect session.sown_by("go") == "bloom 1 in A; wind 13"
+}
+
+// Turns "bloom 1 in A, 2 in E; wind 3" into "wind rest bloom 1 in A bloom 2 in E".
+fn typed_in_full(sown: Str) -> Text {
+  var order = "wind rest"
+  for part in sown.split_text("; ") {
+    (way, some(places)) = part.cut(' ') else panic("each part has its seeds")
+    if way == "wind" { continue }
+
+    for place in places.split_text(", ") { order += " {way} {place}" }
+  }
+
+  order
+}
+
+// Every side has at least nine seeds, so any of these is a legal move.
+type Few = Int where 0 <= it <= 4
+data Turn { repeats: Bool, wind: Few, bury: Few }
+
+test "'again' is answered just as last year's 'You:' line is, typed in full" (
+  number: u32,
+  turns: [Turn; 12],
+) {
+  var session = Session(Game(number)), twin = Session(Game(number))
+  var sown: Text? = none
+  for turn in turns {
+    var reply = ""
+    if turn.repeats and sown is some(last) {
+      order = typed_in_full(last)
+      reply = session.reply("again")
+      expect reply == twin.reply(order)
+    }
+
+    if sown_in(reply) is none {
+      order = "rest {turn.wind} {turn.bury}"
+      reply = session.reply(order)
+      expect reply == twin.reply(order)
+    }
+
+    sown = sown_in(reply)
+  }
+
+  expect session.is_over()
+}
