@@ -12,12 +12,12 @@ fn Session.sown_by(edit self, line: Str) -> Text {
   sown_in(@reply(line)) else panic("a year was played")
 }
 
-// What's said to a line that's refused. The prompt has to follow, with the year as it was.
-fn Session.refusal_of(edit self, line: Str) -> Text {
+// What's said to a line that takes no time. The prompt has to follow, with the year as it was.
+fn Session.answer(edit self, line: Str) -> Text {
   map = @reply("map")
-  (refusal, some(prompt)) = @reply(line).cut_text("\nYou have ") else panic("a prompt follows")
+  (answer, some(prompt)) = @reply(line).cut_text("\nYou have ") else panic("a prompt follows")
   expect map.ends_with("\nYou have {prompt}") and @reply("map") == map
-  refusal
+  answer
 }
 
 test "seed that was placed for me goes back to the same streets" {
@@ -29,10 +29,48 @@ test "seed that was placed for me goes back to the same streets" {
 test "an order that was only tried, or was refused, isn't repeated" {
   var session = Session(Game(17))
   _ = session.sown_by("bloom 2 a, bloom 3 d, bury 2 e, bury 1 g, wind rest")
-  _ = (session.reply("try 0 0 rest"), session.refusal_of("1 1 1"))
+  _ = (session.reply("try 0 0 rest"), session.answer("1 1 1"))
   expect session.sown_by("again") == "bloom 2 in A, 3 in D; wind 3; bury 2 in E, 1 in G"
-  expect session.refusal_of("go") == "Try an order first."
+  expect session.answer("go") == "Try an order first."
   expect session.sown_by("again") == "bloom 2 in A, 3 in D; wind 3; bury 2 in E, 1 in G"
+}
+
+test "an order that 'go' sowed is weighed by 'try again', and sown once more" {
+  var session = Session(Game(49))
+  _ = (session.reply("try 2 2 6 d"), session.sown_by("go"))
+  expect session.answer("try again") == """
+    Suppose this is sown. The creeper's move is only a guess.
+    You:     bloom 1 in A, 1 in G; wind 4; bury 6 in D
+    Creeper: bloom 2 in B, 1 in C, 2 in H; wind 4; bury 4 in E
+    Chance of covering each street when the year ends
+    A you 100%, creeper 0%    B you 0%, creeper 100%    C you 0%, creeper 100%
+    D you 100%, creeper 0%    E you 0%, creeper 100%    F you 0%, creeper 100%
+    G you 100%, creeper 0%    H you 0%, creeper 100%    I you 0%, creeper 98%
+    More streets: you 0%, creeper 100%
+    Chance of waking this year
+      D year 2: 0% that 6* wake as 6*
+      D year 1: 0% that 6* wake as 18*
+      E year 2: 41% that 4# wake as 4#
+      E year 1: 5% that 3# wake as 9#
+    Nothing is sown yet. Type 'go' to sow it.
+    """
+  expect session.answer("try again against bloom 3 f, wind rest") == """
+    Suppose this is sown. The creeper's move is only a guess.
+    You:     bloom 1 in A, 1 in G; wind 4; bury 6 in D
+    Creeper: bloom 3 in F; wind 10
+    Chance of covering each street when the year ends
+    A you 40%, creeper 60%    B you 0%, creeper 60%     C you 0%, creeper 100%
+    D you 70%, creeper 30%    E you 0%, creeper 100%    F you 0%, creeper 100%
+    G you 90%, creeper 10%    H you 0%, creeper 10%     I you 0%, creeper 100%
+    More streets: you 0%, creeper 100%
+    Chance of waking this year
+      D year 2: 0% that 6* wake as 6*
+      D year 1: 0% that 6* wake as 18*
+      E year 1: 5% that 3# wake as 9#
+    Nothing is sown yet. Type 'go' to sow it.
+    """
+  expect session.sown_by("go") == "bloom 1 in A, 1 in G; wind 4; bury 6 in D"
+  expect session.sown_by("again") == "bloom 1 in A, 1 in G; wind 3; bury 6 in D"
 }
 
 test "a new order replaces the one to repeat" {
@@ -61,11 +99,11 @@ test "the wind takes up each change in my seed, to the end of the game" {
 
 test "the first year has nothing to repeat, even after a 'try'" {
   var session = Session(Game(7, :restless))
-  line = "again"
-  expect session.refusal_of(line) == "There's no last year to repeat."
-  expect session.refusal_of("go") == "Try an order first."
+  line = each("again", "try again")
+  expect session.answer(line) == "There's no last year to repeat."
+  expect session.answer("go") == "Try an order first."
   _ = session.reply("try 4 3 3")
-  expect session.refusal_of(line) == "There's no last year to repeat."
+  expect session.answer(line) == "There's no last year to repeat."
   expect session.sown_by("go") == "bloom 1 in A, 2 in E, 1 in G; wind 3; bury 3 in E"
   expect session.sown_by("Again") == "bloom 1 in A, 2 in E, 1 in G; wind 6; bury 3 in E"
 }
@@ -73,13 +111,13 @@ test "the first year has nothing to repeat, even after a 'try'" {
 test "'again' is a whole order, and only mine" {
   var session = Session(Game(7, :restless))
   if each(false, true) { _ = session.sown_by("4 3 3") }
-  line = each("again e", "again 2", "try rest 3 3 against again")
-  expect session.refusal_of(line) == "I didn't follow that."
+  line = each("again e", "again 2", "try again e", "try rest 3 3 against again")
+  expect session.answer(line) == "I didn't follow that."
 }
 
 test "'again' has to wait for the year's map" {
   var session = Session(Game(7), pauses: true)
-  line = "again"
+  line = each("again", "try again")
   for year in 1..=2 {
     expect session.reply(line)
       == "Nothing is sown yet. Look at this year's map and forecast first.\n"
@@ -91,16 +129,16 @@ test "'again' has to wait for the year's map" {
 test "with too few seeds, 'again' is refused and not trimmed" {
   var session = Session(Game(1))
   expect session.reply("bury all d").contains("You have 9 seeds")
-  line = "again"
-  expect session.refusal_of(line) == "That uses more seed than you have, so there's no rest."
+  line = each("again", "try again")
+  expect session.answer(line) == "That uses more seed than you have, so there's no rest."
 }
 
 test "with a street out of reach, 'again' is refused and not moved" {
   var session = Session(Game(24))
   _ = (session.sown_by("4 3 3"), session.sown_by("bury 2 i, wind rest"))
   _ = session.reply("try bloom 1 a, wind rest")
-  line = "again"
-  expect session.refusal_of(line)
+  line = each("again", "try again")
+  expect session.answer(line)
     == "Indigo Wharf is too far from your flowers. Try a nearer street, or the wind."
   expect session.sown_by("go") == "bloom 1 in A; wind 13"
 }
@@ -132,6 +170,7 @@ test "'again' is answered just as last year's 'You:' line is, typed in full" (
     var reply = ""
     if turn.repeats and sown is some(last) {
       order = typed_in_full(last)
+      expect session.reply("try again") == twin.reply("try {order}")
       reply = session.reply("again")
       expect reply == twin.reply(order)
     }

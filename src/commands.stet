@@ -17,7 +17,7 @@ pub type Order = shares(List<Share>) | again
 
 pub type Command =
   | sow(Order)
-  | weigh(order: List<Share>, guess: List<Text>?)
+  | weigh(order: Order, guess: List<Text>?)
   | go
   | odds
   | look(Street)
@@ -109,8 +109,8 @@ fn parse_order(words: [Text]) -> Order {
 // Reads what follows "try". Any guess is left as words, since a fault in it is only told once the
 // order has proved legal.
 fn parse_trial(words: [Text]) -> Command {
-  at = words.find_where(word => word == "against") else return :weigh(parse_shares(words), none)
-  :weigh(parse_shares(words[..at]), copy words[at + 1..])
+  at = words.find_where(word => word == "against") else return :weigh(parse_order(words), none)
+  :weigh(parse_order(words[..at]), copy words[at + 1..])
 }
 
 // Drops the commas, and the words that only make a line read well, as in "bury 3 in Bell Lane".

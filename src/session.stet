@@ -1,7 +1,7 @@
 // A sitting at the game: each line that the player types gets some whole lines in reply.
 import ./ash { last_year }
 import ./board
-import ./commands { Mistake, Order, Share }
+import ./commands { Mistake, Order }
 import ./game { Game }
 import ./guide
 import ./outlook
@@ -124,8 +124,7 @@ fn Session.odds(self) -> Text {
   outlook.odds(@game.town, @game.year(), @game.forecast)
 }
 
-fn Session.legal_plan(self, side: Side, shares: [Share]) -> Plan {
-  plan = commands.make_plan(shares, @game.town, side, @game.forecast)
+fn Session.legal_plan(self, side: Side, plan: Plan) -> Plan {
   if @game.town.refusal(side, plan) is some(refusal) { fail refusal }
   plan
 }
@@ -135,7 +134,10 @@ type BadGuess { advice: Text }
 
 fn Session.guessed_plan(self, guess: List<Text>?) -> Plan {
   seed = @game.town.seed(:creeper)
-  @legal_plan(:creeper, commands.parse_guess(guess, seed, @game.year())) catch e {
+  {
+    shares = commands.parse_guess(guess, seed, @game.year())
+    @legal_plan(:creeper, commands.make_plan(shares, @game.town, :creeper, @game.forecast))
+  } catch e {
     advice = match e {
       Mistake(mistake) => copy mistake.advice
       Refusal(:out_of_reach(street)) => "{street.title} is too far from the creeper."
@@ -146,10 +148,10 @@ fn Session.guessed_plan(self, guess: List<Text>?) -> Plan {
   }
 }
 
-fn Session.weigh(edit self, order: [Share], guess: List<Text>?) -> Text {
+fn Session.weigh(edit self, order: Order, guess: List<Text>?) -> Text {
   if @is_waiting { fail Mistake.too_soon }
 
-  flowers = @legal_plan(:flowers, order)
+  flowers = @legal_plan(:flowers, @plan_for(order))
   creeper = @guessed_plan(guess)
   @tried = flowers
   outlook.supposing(@game.town, @game.year(), @game.forecast, Plans { flowers, creeper })
@@ -198,7 +200,7 @@ fn Session.plan_in(self, line: Str) -> Plan? {
 // This is for claims to name.
 fn Session.trial_in(self, line: Str) -> Plans? {
   :weigh(order, guess) = commands.parse(line) catch _ { return none } else return none
-  flowers = @legal_plan(:flowers, order) catch _ { return none }
+  flowers = @legal_plan(:flowers, @plan_for(order)) catch _ { return none }
   creeper = @guessed_plan(guess) catch _ { return none }
   Plans { flowers, creeper }
 }

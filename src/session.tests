@@ -211,7 +211,8 @@ test "'try' shows both moves and their chances" {
 
 test "'try' refuses a bad order in the words that playing it would, whatever the guess" {
   var session = Session(Game(7), pauses: each(false, true))
-  order = each("1 1 1", "bloom rest c", "11 0 rest", "rest rest 1", "5 5", "wind 70000", "dance")
+  order =
+    each("1 1 1", "bloom rest c", "11 0 rest", "rest rest 1", "5 5", "wind 70000", "dance", "again")
   guess = each("", "against 4 3 3", "against 9 0 0", "against wind 3 a", "against")
   expect session.reply("try {order} {guess}") == session.reply(order)
 }
@@ -228,6 +229,7 @@ test "a bad guess is refused in words about the creeper" {
   (guess, advice) = each(
     ("", "I didn't follow that."),
     ("map", "I didn't follow that."),
+    ("again", "I didn't follow that."),
     ("9 0 0", "That adds up to 9, but the creeper has 10 seeds to divide."),
     ("bloom rest a", "Almond Rise is too far from the creeper."),
     ("11 0 rest", "That uses more seed than the creeper has, so there's no rest."),
