@@ -32,11 +32,16 @@ so any of the first three lines is a first move:
     e                                           list the layers of street E
     layers, map, rules, help, quit
 
+From year 2, `again` blooms and buries just what last year's "You:" line says, street by street, and
+gives the rest of your seed to the wind. If you now have too few seeds for that, or can't reach one
+of those streets, it's refused and costs you nothing.
+
 You can weigh a year before you play it:
 
     odds                                        each buried hoard's chance of waking this year
     try 4 3 3                                   where any order would put your seed, and your chances
     try 4 3 3 against bloom 3 e, wind rest      the same, with your own guess at the creeper's order
+    try again                                   weigh `again`, with or without a guess
     go                                          play the last order that `try` accepted this year
 
 `try` gives each side's chance of covering each street and of ending the year ahead, and then the

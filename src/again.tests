@@ -186,3 +186,8 @@ test "'again' is answered just as last year's 'You:' line is, typed in full" (
 
   expect session.is_over()
 }
+
+test "the help explains 'again' and 'try again'" {
+  var session = Session(Game(7))
+  expect session.answer("help").contains(each("\n  again  ", "\n  try again  "))
+}

@@ -34,6 +34,8 @@ pub const help = """
     4 3 3 e      the same, but bury in street E
     bloom 2 a, bloom 3 d, wind 1, bury rest e
                  choose every street. Any one number can be 'rest'
+    again        bloom and bury just what you did last year, street by street,
+                 and give the rest to the wind
     go           play the last order that 'try' showed you this year
   These take no time:
     odds         each buried hoard's chance of waking this year
@@ -41,6 +43,7 @@ pub const help = """
                  if the creeper split its own seed as the prompt suggests
     try 4 3 3 against bloom 3 e, wind rest
                  the same, with your own guess at the creeper's order
+    try again    weigh 'again' like any order, with or without a guess
     e            every layer of street E (or 'look e')
     layers       every layer of every street
     map          the map and the forecast (or just Enter)
