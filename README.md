@@ -84,10 +84,17 @@ never crashes is only tested.
   rules. Which hoards are listed, the creeper's supposed move, rounding and putting the chances
   into words are only tested.
 - **`odds` and `try` give nothing away** (9). Two games with the same town, year and forecast get
-  the same answers, whatever their dice and their creepers.
+  the same answers, whatever their dice and their creepers. For `try again`, you also have to have
+  sown the same in both last year.
 - **`go` sows the order that `try` last answered** (10), just as if you'd typed it. No refused line
   changes that order, and it's forgotten as soon as a year is played. Putting it into words is only
   tested.
+- **`again` blooms and buries just what you did last year** (11), street by street, whether it's
+  played or tried. That's the plan in last year's report, and no tried or refused order replaces it.
+  Only year 1 has none.
+- **`again` plays the year just as that order would** (12), whenever some amount of wind makes it
+  legal and the map has been shown. Otherwise it changes nothing. Reading the word, telling the year
+  and the wording of a refusal are only tested.
 - **Twelve years, and most streets wins** (6). Each accepted plan takes one year, and the game is
   over after twelve. The winner has more plants in more streets, counting balconies as two and
   roofs as four. Announcing it, and leaving the program then, are only tested.

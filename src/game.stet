@@ -17,6 +17,7 @@ pub type Game {
   pub readonly forecast: Forecast,
   rng: Rng,
 } where years_played <= last_year
+  claim (@last_sown is none) == (@years_played == 0)
 
 // The same number always gives the same hill and the same weather, however it's played.
 pub fn Game.new(number: u32, temperament: Temperament? = none) -> Game {
@@ -78,6 +79,9 @@ pub fn Game.play(edit self, flowers: Plan) -> Report {
   claim if succeeds {
     (@town, result.events) == replayed(old @town, result.year, result.plans, result.weather)
   }
+
+  // What's kept for "again" is the plan that's told.
+  claim if succeeds { @last_sown == result.plans.flowers }
 
   // Buried seed stays where it was left, until the rain that's told cuts down to it.
   claim if succeeds {

@@ -99,6 +99,14 @@ fn Session.play(edit self, plan: Plan) -> Text {
 }
 
 fn Session.plan_for(self, order: Order) -> Plan {
+  // Whether it's played or tried, "again" changes only the wind, and uses all of this year's seed.
+  claim if succeeds and order is :again {
+    @game.last_sown is some(last)
+      and result.bloom == last.bloom
+      and result.bury == last.bury
+      and result.seeds_sown() == @game.town.seed(:flowers)
+  }
+
   match order {
     :shares(shares) => commands.make_plan(shares, @game.town, :flowers, @game.forecast)
     :again => commands.repeat_plan(@game.last_sown, @game.town.seed(:flowers))
@@ -258,7 +266,27 @@ pub proof fn weighing_gives_nothing_away(one: Session, other: Session, line: Str
   require one.game.town == other.game.town and one.game.forecast == other.game.forecast
   require one.game.years_played == other.game.years_played
 
-  claim if commands.parse(line) returns command and command is :odds | :weigh(_, _) {
+  claim if commands.parse(line) returns command and command is :odds | :weigh(:shares(_), _) {
     answer_to(line, one) == answer_to(line, other)
+  }
+
+  // "try again" also goes by last year's "You:" line, which the player has seen.
+  claim if commands.parse(line) returns command
+      and command is :weigh(:again, _)
+      and one.game.last_sown == other.game.last_sown {
+    answer_to(line, one) == answer_to(line, other)
+  }
+}
+
+// If a legal order has last year's blooms and burials, "again" asks for just that order's plan.
+// By `Session.reply`'s claim, it then plays the same year.
+pub proof fn again_is_as_if_typed(session: Session, line: Str, typed: Plan) {
+  require session.game.town.allows(:flowers, typed)
+  require session.game.last_sown is some(last)
+    and typed.bloom == last.bloom
+    and typed.bury == last.bury
+
+  claim if commands.parse(line) returns command and command is :sow(:again) {
+    if session.plan_in(line) returns plan { plan == typed }
   }
 }
