@@ -51,3 +51,15 @@ done
   echo
 } | timeout 20 "$PROGRAM" --game 7 > out
 grep -q 'That adds up to 13107000000, but the creeper has 10' out
+
+# An order of 200,000 shares is repeated to the end of the game, by 'again' and by 'go'.
+{
+  printf 'bloom 1 a bloom 2 e bloom 1 g bury 4 d wind rest '
+  yes 'bury 0 bloom 0' | head -n 100000 | tr '\n' ' '
+  echo
+  yes 'again
+try again
+go' | head -n 16
+} | timeout 20 "$PROGRAM" --game 2 --creeper patient > out
+grep -q '^Twelve years have passed' out
+test "$(grep -c '^You:     bloom 1 in A, 2 in E, 1 in G; wind [0-9]*; bury 4 in D$' out)" -eq 17
