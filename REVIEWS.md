@@ -32,3 +32,40 @@
 - `q` or Ctrl-D ends a game at once, without asking, and nothing is saved.
 - `10 0 0 a` is accepted, and the street is ignored, since nothing is buried. A player who meant to
   bloom in A has spent the year.
+
+## 2027-01-06: second review, after `odds`, `try`, `go` and `again`
+
+No bug found.
+
+### Tried
+- 1,500 whole games through the built program, beside a model in Python that reads only the screen.
+  Every map, waking, flowering and winner agreed. So did each chance in 15,781 answers to `try` and
+  4,527 to `odds`, and what 4,493 `again`s and 4,039 `go`s sowed, with refused lines among them.
+- `again` in year 1, with too few seeds, with a street out of reach, and after `go` or a `try`.
+- A real terminal: the new commands at a pause, `go` twice, lines typed ahead and Ctrl-D.
+- Some forty odd lines, bad UTF-8, the edges of `--game`, and the game piped into itself. An order
+  of a million shares and a number of 20 million digits each took under a second.
+
+### Claims
+README.md now says that these are only tested. Each was right in play.
+- That `try` weighs the order that was typed, or `again`. The claim gets that order from the same
+  unproved helper as the code does. It would also allow every `try` to be refused.
+- That `odds` and `try` hand the right town, forecast and moves to the proved sum of chances.
+- That the map is shown before an order is played. The claims know only whether the game is waiting.
+
+### For the owner to decide
+- **`again` is refused when last year can't be repeated** (the open question in NOTES.md). After a
+  first `rest 0 0`, it was refused before the end in 163 of games 0 to 299, and after `4 3 3` in 9.
+  In game 1, `bury all d` and then `again` gets "That uses more seed than you have, so there's no
+  rest.", though the player typed no `rest`, and isn't told how many seeds are needed.
+- **Crowding can hand a street to the side that was behind.** In game 28, play `rest 2 4` three
+  times. In G, 12 flowers lead the creeper's 9 plants and its balconies, which are worth 2. They're
+  thinned to 6 and 5, so the creeper covers G by 7 to 6. Playing that order every year, the flowers
+  met this in 151 of games 0 to 299. README.md names it, and the `rules` page implies it.
+- **`go` after a refused `try` sows the earlier order.** In game 7, type `try 4 3 3`, then
+  `try 0 0 10 against 1 1 1`, then `go`. Only the guess was at fault, and `4 3 3` is sown for good.
+  NOTES.md has this rule, but the refusal doesn't say what `go` still holds.
+- **The "You:" line can't be typed back as an order.** Its semicolons are refused, and so is a second
+  street, as in `bloom 1 in A, 2 in E`. That costs nothing, but a player may try it to adjust a plan.
+- The first review's three points still hold, though NOTES.md has since settled the one on spills.
+  `10 0 0 i` is accepted too, where I is out of reach.
