@@ -50,56 +50,59 @@ the creeper's move is only a guess: unless you give one, it splits its seed as t
 suggest. After `go` it makes its own move.
 
 ## What's proved
-The numbers are those of the rules in NOTES.md. Each proof is about calls that return: that the game
-never crashes is only tested.
+The numbers are those of the rules in NOTES.md. A plan is how many seeds a side blooms and buries in
+each street, and how many it gives to the wind.
+
+The proofs share four gaps, which are only tested:
+- reading your line, and turning an order into a plan
+- putting the map, the forecast, the story, the chances and the refusals into words
+- that the game waits for Enter just until it has shown the year's map
+- that the game never crashes.
+
+Apart from those, this is proved:
 
 - **The year that's reported is the year that's played** (1, 2, 4), with your plan, the creeper's
-  and the weather. Putting that report into words is only tested.
+  and the weather.
 - **Buried seed stays put** (1, 2). A year adds one layer to each street, as deep as that year's ash
   and holding just the seed that was buried there, and cuts that year's rain from the top. Every
   layer that's left has its old place, year and seed. Which streets a ghaut runs through, and the
   feet that each kind of weather stands for, are only tested.
 - **Rain wakes just the hoards that it cuts down to** (2), each once and in its own street, as one
   plant a seed and two more for each year slept.
-- **A woken hoard is shared out in full** (2), nearest streets first, and evenly among those that
-  are as near. Each street gets up to twelve plants, or a ninth of a hoard that can fill the hill,
-  and a few odd ones stay where they woke. Crowding may then thin them. Measuring the way from
-  street to street, and planting the shares there, are only tested.
+- **Woken plants are shared out in full** (2). All that wake for one side in one street are shared
+  together: nearest streets first, and evenly among those that are as near. They give a street up to
+  twelve, or a ninth if they can fill the hill, and a few odd ones stay where they woke. Crowding
+  may then thin them. Measuring the way from street to street, and planting the shares there, are
+  only tested.
 - **The creeper plays by your rules** (3, 5). Its plan always passes the same check as yours, and
-  depends only on its temperament, the town, the year and the forecast. That the screen shows you
-  those before you sow is only tested.
-- **The weather is drawn from the year's forecast** (4). Each line is ten tickets, a percentage is
-  its share of them, and each line gets a roll of its own. So nothing comes that had no chance.
-  That the rolls are fair and are never used again, and that the screen prints those percentages,
-  are only tested.
+  depends only on its temperament, the town, the year and the forecast.
+- **The weather is drawn from the year's forecast** (4), so nothing comes that had no chance. Ash,
+  wind, rain and the ghaut are each drawn from ten tickets, by a roll of their own, and a percentage
+  is a share of those tickets. That the rolls are fair, and never used again, is only tested.
 - **Your plan is accepted just when it's legal** (5). It has to use nine seeds and one more for each
   street that you cover, and bloom or bury only in or beside a street where you have a plant, a
-  balcony or a roof.
-- **Only a legal order, or `go` for one, changes the game** (5, 9). Any other line, such as `odds`
-  or `try`, leaves even the dice alone. So does an order that's typed while the game waits for
-  Enter. An order's plan has as many seeds as you ordered. Reading the line, and which street and
-  use each seed goes to, are only tested.
+  balcony or a roof. No seed is lost or added when an order is turned into a plan.
+- **Only playing a legal plan changes the game** (5, 9). Any other line leaves even the dice alone,
+  whether it's `odds`, `try`, a mistake, or an order that's typed while the game waits for Enter.
 - **A chance counts just the weathers in which the thing happens** (8). Each weather is taken once,
-  at the product of its four percentages, and the two moves are played in it by the game's own
-  rules. Which hoards are listed, the creeper's supposed move, rounding and putting the chances
-  into words are only tested.
+  at the product of its four percentages, and the two plans are played in it by the game's own
+  rules. That `odds` and `try` work from the right town, forecast and plans is only tested. So are
+  the rounding, and which hoards are listed.
 - **`odds` and `try` give nothing away** (9). Two games with the same town, year and forecast get
   the same answers, whatever their dice and their creepers. For `try again`, you also have to have
   sown the same in both last year.
-- **`go` sows the order that `try` last answered** (10), just as if you'd typed it. No refused line
-  changes that order, and it's forgotten as soon as a year is played. Putting it into words is only
-  tested.
-- **`again` blooms and buries just what you did last year** (11), street by street, whether it's
-  played or tried. That's the plan in last year's report, and no tried or refused order replaces it.
-  Only year 1 has none.
-- **`again` plays the year just as that order would** (12), whenever some amount of wind makes it
-  legal and the map has been shown. Otherwise it changes nothing. Reading the word, telling the year
-  and the wording of a refusal are only tested.
+- **`go` sows the plan that `try` last showed you** (10), just as if you'd typed it. No refused line
+  changes that plan, and it's forgotten as soon as a year is played. That `try` accepts a legal
+  order or `again`, and shows that order's own plan, is only tested.
+- **`again` blooms and buries just what you did last year** (11), street by street. An order that
+  was only tried, or was refused, doesn't count.
+- **`again` plays the year as if you'd typed that order in full** (12), with the rest of your seed
+  on the wind. In year 1, or if that order isn't legal now, it changes nothing.
 - **Twelve years, and most streets wins** (6). Each accepted plan takes one year, and the game is
   over after twelve. The winner has more plants in more streets, counting balconies as two and
   roofs as four. Announcing it, and leaving the program then, are only tested.
-- Crowding never changes who has more plants at street level. It can narrow a lead so far that a
-  balcony or a roof decides the street.
+- **Crowding never changes who has more plants at street level.** But it can narrow a lead so far
+  that a balcony or a roof decides the street.
 
 ## What's only tested
 - Every street that flowers tells its next memory (7).
