@@ -69,3 +69,44 @@ README.md now says that these are only tested. Each was right in play.
   street, as in `bloom 1 in A, 2 in E`. That costs nothing, but a player may try it to adjust a plan.
 - The first review's three points still hold, though NOTES.md has since settled the one on spills.
   `10 0 0 i` is accepted too, where I is out of reach.
+
+## 2027-01-06: third review, where the second didn't look
+
+One bug found. It's rare, but it can decide a game.
+
+### Tried
+- 3,000 whole games through the built program, checking the words that the second review left: every
+  table and water chance of `layers`, each waking's sentence, the climbs, "The yellow fades", the
+  order of the memories, the whole hill, and the seed left at the end. All were right.
+- Where seed goes when no street is named, in 25,000 more games.
+- A real terminal: colour settings, output through a pipe, non-blocking input, stop and continue,
+  a hangup, arrow keys, Ctrl-D in mid-line, and a game to its end.
+- Some twenty-five more odd orders, odd options, and a folder as the input.
+
+### Bug, not fixed
+1. **Blooms are placed for me in a street where the forecast says that they're certain to die.**
+   - Input: in game 9116, play `rest 4 0` ten times. Year 10's forecast is "100% hurricane", and all
+     three ghauts run through H.
+   - Right answer: no bloom in H while another street is in reach. A hurricane sweeps away every
+     plant in its path, so no number of blooms can help there. NOTES.md has blooms go "where streets
+     are cheapest to win", the help says "likely streets", and README.md says "somewhere sensible".
+   - What it did: `bloom 4 in D, 8 in H; wind 4`, though `try` gives that order 0% in both streets.
+     `bloom 12 d, wind 4` gets 90% in D and is no worse anywhere. With two more `rest 4 0`, the first
+     loses 5 streets to 3, and the second draws.
+   - The prompt's own suggestion does it too. In game 4730, play `4 3 3`, `5 4 4`, `5 4 4`, `5 5 5`,
+     `7 5 5`, `6 6 6`, `7 5 5` three times, `12 5 0` twice and `11 5 0`. The last blooms 1 in H, again
+     under a certain hurricane, and loses 5 to 4. With that one seed in I, the flowers win 5 to 4.
+   - Following the prompt, 202 of games 0 to 9,999 had such a forecast, and 30 of those wasted
+     blooms. The creeper does the same, as in year 11 of game 347 after `2 0 rest` each year.
+
+### For the owner to decide
+- **The story never says that balconies were buried**, even when that costs the street. In game 17,
+  play `rest 2 4` four times. The flowers' balconies in A vanish, and the creeper takes its roofs by
+  2 plants to 1. The story tells only the climb and the fading. Following the prompt, a street was
+  lost this way in 342 of 1,000 games.
+- **Ash that reaches the roofs spares the balconies if rain cuts it back that year.** The `rules`
+  page says just that it buries them. In game 6, play `4 3 3`, `5 4 4`, `5 4 4`, `6 4 4`, `6 5 5` and
+  `6 5 5`. E rises to 14 ft, past its roofs at 13, and is cut to 8. The balconies last, and decide it.
+- **A year's story can be taller than a 24-line terminal**, so its top scrolls away despite the
+  pause. In 1,290 of the 3,000 games, some year's story ran to 24 lines or more.
+- The earlier reviews' points still hold.
