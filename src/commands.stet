@@ -157,6 +157,14 @@ fn Amount.or_rest(self, rest: Size) -> Size {
   }
 }
 
+spec fn blooms_named(shares: [Share], street: Street, rest: Int) -> Int {
+  shares.sum(share => match share.amount {
+    _ if share.way != :bloom or share.street != street => 0
+    :seeds(count) => Int(count)
+    :rest => rest
+  })
+}
+
 // Seed with no street named is placed by the same rules of thumb as the creeper's.
 // The plan may still be against the rules, which is for the game to say.
 pub fn make_plan(shares: [Share], town: Town, side: Side, forecast: Forecast) -> Plan {
@@ -168,6 +176,16 @@ pub fn make_plan(shares: [Share], town: Town, side: Side, forecast: Forecast) ->
       } else {
         shares.sum(share => share.amount.or_rest(0))
       }
+  }
+
+  // Where a hurricane is certain, there bloom just the seeds that the order named that street for.
+  spec rest = town.seed(side) - shares.sum(share => share.amount.or_rest(0))
+  claim if succeeds {
+    every street: Street {
+      if forecast.dooms(town.layout, street) {
+        result.bloom[Int(street)] == blooms_named(shares, street, rest)
+      }
+    }
   }
 
   rests = shares.count(share => share.amount is :rest)

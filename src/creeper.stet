@@ -5,6 +5,7 @@ import ./sides { Side }
 import ./sowing { add_blooms, add_hoard }
 import ./town { Town }
 import ./weather { Ashfall, Forecast, era_of }
+import ./streets { Street }
 
 // `buries` is the percentage of its seed that it buries in each era.
 // `roams` is the percentage of the rest that rides the wind when the ash will be light.
@@ -22,6 +23,9 @@ pub fn choose_plan(
   forecast: Forecast,
 ) -> Plan {
   claim town.allows(side, result)
+  claim every street: Street {
+    if forecast.dooms(town.layout, street) { result.bloom[Int(street)] == 0 }
+  }
 
   seed = town.seed(side)
   buried = seed * temperament.buries[Int(era_of(year))] / 100

@@ -53,10 +53,23 @@ pub spec fn has_added(after: Plan, before: Plan, seeds: Int, town: Town, side: S
   }
 }
 
+// True if no bloom was added in a street where it's certain to die.
+pub spec fn spares_blooms(after: Plan, before: Plan, town: Town, forecast: Forecast) -> Bool {
+  every street: Street {
+    if forecast.dooms(town.layout, street) { after.bloom[Int(street)] == before.bloom[Int(street)] }
+  }
+}
+
 // Pays for the cheapest streets first, counting what the plan has put there, and shares what's left
 // among those. If no street is within reach, the seed rides the wind.
 pub fn add_blooms(edit plan: Plan, seeds: Size, town: Town, side: Side, forecast: Forecast) {
   claim has_added(plan, old plan, seeds, town, side)
+  claim spares_blooms(plan, old plan, town, forecast)
+
+  // A hurricane takes only one street of each row, so it always leaves somewhere to bloom.
+  claim if any street in Street.all { town.is_within_reach(side, street) } {
+    plan.wind == old plan.wind and plan.bury == old plan.bury
+  }
 
   offers = within_reach(town, side)
     .map(street => (street, max(price(town, side, street, forecast) - plan.bloom[Int(street)], 0)))

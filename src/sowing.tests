@@ -1,8 +1,10 @@
 import random
 import sim
+import ./creeper { Temperament, choose_plan }
+import ./game { Game }
 import ./plan { Plans }
-import ./streets { Layout }
-import ./weather { Weather }
+import ./streets { Ghaut, Layout }
+import ./weather { Weather, nearly_all }
 
 fn some_forecast() -> Forecast {
   var rng = random.new(1)
@@ -48,4 +50,50 @@ test "billions of blooms are placed at once" {
   var plan = Plan {}
   add_blooms(edit plan, 6_553_500_001, Town(:straight), :flowers, some_forecast())
   expect plan.total() == 6_553_500_001
+}
+
+type YearsPlayed = Int where 0 <= it <= 11
+
+test "blooms all open, and never where a hurricane is certain" (
+  number: u32,
+  years: YearsPlayed,
+  style: Temperament,
+  likely: Ghaut,
+  unlikely: Ghaut,
+) {
+  var game = Game(number)
+  for year in 1..=years {
+    _ = game.play(choose_plan(style, :flowers, game.town, year, game.forecast))
+  }
+
+  town = game.town
+  forecast = Forecast {
+    ..game.forecast,
+    rain: nearly_all(Rain.hurricane, Rain.hurricane),
+    ghaut: nearly_all(likely, unlikely),
+  }
+
+  doomed = town.layout.course(likely).filter(street => town.layout.runs_through(unlikely, street))
+  for side in Side.all {
+    for seeds in 0..=town.seed(side) {
+      var plan = Plan {}
+      add_blooms(edit plan, seeds, town, side, forecast)
+      expect doomed.all(street => plan.bloom[Int(street)] == 0)
+      expect plan.bloom.sum() == if within_reach(town, side).is_empty() { 0 } else { seeds }
+    }
+  }
+}
+
+test "a street isn't skipped if one ticket could spare it" {
+  rain = each(Rain.all)
+  ghaut = each(Ghaut.all)
+  forecast = Forecast {
+    ..some_forecast(),
+    rain: nearly_all(Rain.hurricane, rain),
+    ghaut: nearly_all(Ghaut.centre, ghaut),
+  }
+
+  var plan = Plan {}
+  add_blooms(edit plan, 100, Town(:straight), each(Side.all), forecast)
+  expect (plan.bloom[Int(Street.exchange)] == 0) == (rain is :hurricane and ghaut is :centre)
 }

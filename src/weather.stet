@@ -90,6 +90,12 @@ pub spec fn Forecast.allows(self, weather: Weather) -> Bool {
     and @ghaut.percent(weather.ghaut) > 0
 }
 
+// True if every weather that can come is a hurricane that runs through the street.
+pub spec fn Forecast.dooms(self, layout: Layout, street: Street) -> Bool {
+  (every rain in @rain.tickets { rain is :hurricane })
+    and every ghaut in @ghaut.tickets { layout.runs_through(ghaut, street) }
+}
+
 // The next four rolls of a ten-sided die, for claims to name.
 pub fn next_rolls(rng: Rng) -> [Int; 4] {
   var dice = copy rng

@@ -55,3 +55,8 @@ test "ash lies deeper downwind" {
   weather = Weather { ashfall: :steady, wind: :lower, rain: :dry, ghaut: :left }
   expect weather.ash_on(:guava) == 3 and weather.ash_on(:almond) == 2
 }
+
+// A generated forecast is hardly ever certain, so these are at most one ticket short of it.
+pub fn nearly_all<T: Copy>(most: T, last: T) -> Odds<T> {
+  Odds { tickets: List.filled(9, most) + [last] }
+}
