@@ -16,6 +16,7 @@ What should `again` do when last year's sowing can't be repeated, because I have
 10. `go` sows exactly the order that I was last shown, and never one from an earlier year.
 11. `again` blooms and buries just what I did last year, street by street.
 12. A year played by `again` goes exactly as if I'd typed that order in full.
+13. Blooms with no street named never go where a hurricane is certain, for either side.
 
 ## Other rules
 The game's own `rules` page (src/guide.stet) gives the order of a year and its numbers. Beyond that:
@@ -31,6 +32,7 @@ The game's own `rules` page (src/guide.stet) gives the order of a year and its n
 - Plants that survive ash, floods or crowding are rounded down.
 - Seed can't be saved for next year. A side with no plant left still gets seed, which can ride the wind.
 - Seed with no street named is placed as the creeper would place it: blooms where streets are cheapest to win, and a hoard where water is likeliest. If no street is within reach, it rides the wind.
+- A hurricane is certain in a street when the forecast is 100% hurricane, and every ghaut that has a chance runs through it. Skipping it doesn't change how the other streets are judged. I may still name it, `again` still repeats it, and a hoard may still be placed there.
 - The prompt suggests a third of the seed, rounded down, for the wind, as much to bury, and the rest to bloom. From year 10 it buries nothing, and blooms that third. With no street in reach, it suggests only `wind all`.
 - Unless I give a guess, `try` supposes that the creeper plays the prompt's split of its own seed, with no street named.
 - A guess is refused as an order is, but in words about the creeper. Any fault in my order is told first, even if the guess is missing or can't be read.

@@ -9,14 +9,47 @@ import ./weather { Ashfall, Forecast, Rain }
 
 fn within_reach(town: Town, side: Side) -> List<Street> {
   claim every street in result { town.is_within_reach(side, street) }
+  claim every street: Street {
+    if town.is_within_reach(side, street) { result.has(street) }
+  }
 
   Street.all
     .filter(street => town.reaches(side, street))
     .sorted_by(street => street.distance(home(side)))
 }
 
-// The share of a street's plants that can expect to outlive this year's ash and rain. It's above 0,
-// because even a street that's sure to be flooded has to have a price.
+// A ghaut runs through only one street of each row, and a side that can sow reaches two in some
+// row.
+proof fn some_street_is_spared(town: Town, side: Side, forecast: Forecast) {
+  claim if any street in Street.all { town.is_within_reach(side, street) } {
+    any street in Street.all {
+      town.is_within_reach(side, street) and not forecast.dooms(town.layout, street)
+    }
+  }
+
+  prove every one: Street {
+    every other: Street {
+      if forecast.dooms(town.layout, one) and forecast.dooms(town.layout, other) {
+        one == other or one.row != other.row
+      }
+    }
+  }
+}
+
+// The streets within reach, but for those where a hurricane is certain to sweep every bloom away.
+fn worth_blooming(town: Town, side: Side, forecast: Forecast) -> List<Street> {
+  claim every street in result {
+    town.is_within_reach(side, street) and not forecast.dooms(town.layout, street)
+  }
+
+  claim if any street in Street.all { town.is_within_reach(side, street) } { not result.is_empty() }
+
+  proof some_street_is_spared(town, side, forecast)
+  within_reach(town, side).filter(street => not forecast.dooms(town.layout, street))
+}
+
+// The share of a street's plants that can expect to outlive this year's ash and rain. It has a
+// floor, so that a street that's all but sure to be flooded still has a price that can be paid.
 fn survival(town: Town, street: Street, forecast: Forecast) -> F64 {
   feet = Ashfall.all.sum(fall => fall.feet * forecast.ashfall.percent(fall))
     + forecast.wind.percent(street.row)
@@ -66,12 +99,12 @@ pub fn add_blooms(edit plan: Plan, seeds: Size, town: Town, side: Side, forecast
   claim has_added(plan, old plan, seeds, town, side)
   claim spares_blooms(plan, old plan, town, forecast)
 
-  // A hurricane takes only one street of each row, so it always leaves somewhere to bloom.
+  // Even in a hurricane, all of the seed blooms somewhere.
   claim if any street in Street.all { town.is_within_reach(side, street) } {
     plan.wind == old plan.wind and plan.bury == old plan.bury
   }
 
-  offers = within_reach(town, side)
+  offers = worth_blooming(town, side, forecast)
     .map(street => (street, max(price(town, side, street, forecast) - plan.bloom[Int(street)], 0)))
     .sorted_by(((_, cost)) => cost)
   prove every offer in offers { town.is_within_reach(side, offer.0) }

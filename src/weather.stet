@@ -90,12 +90,6 @@ pub spec fn Forecast.allows(self, weather: Weather) -> Bool {
     and @ghaut.percent(weather.ghaut) > 0
 }
 
-// True if every weather that can come is a hurricane that runs through the street.
-pub spec fn Forecast.dooms(self, layout: Layout, street: Street) -> Bool {
-  (every rain in @rain.tickets { rain is :hurricane })
-    and every ghaut in @ghaut.tickets { layout.runs_through(ghaut, street) }
-}
-
 // The next four rolls of a ten-sided die, for claims to name.
 pub fn next_rolls(rng: Rng) -> [Int; 4] {
   var dice = copy rng
@@ -156,6 +150,17 @@ pub fn Forecast.chance_of(self, weather: Weather) -> Chance {
 // The chance, as a percentage, that any rain will run through this street.
 pub fn Forecast.water_percent(self, layout: Layout, street: Street) -> Size {
   Ghaut.all.filter(ghaut => layout.runs_through(ghaut, street)).sum(ghaut => @ghaut.percent(ghaut))
+}
+
+// True if a hurricane is certain to run through this street, and so to sweep it bare.
+pub fn Forecast.dooms(self, layout: Layout, street: Street) -> Bool {
+  claim result
+    == (@rain.percent(Rain.hurricane) == 100 and every ghaut: Ghaut {
+      layout.runs_through(ghaut, street) or @ghaut.percent(ghaut) == 0
+    })
+
+  @rain.tickets.all(rain => rain == :hurricane)
+    and @ghaut.tickets.all(ghaut => layout.runs_through(ghaut, street))
 }
 
 // Ash lies a foot deeper where the wind blows it.
