@@ -211,8 +211,17 @@ test "'try' shows both moves and their chances" {
 
 test "'try' refuses a bad order in the words that playing it would, whatever the guess" {
   var session = Session(Game(7), pauses: each(false, true))
-  order =
-    each("1 1 1", "bloom rest c", "11 0 rest", "rest rest 1", "5 5", "wind 70000", "dance", "again")
+  order = each(
+    "1 1 1",
+    "bloom rest c",
+    "11 0 rest",
+    "rest rest 1",
+    "5 5",
+    "wind 70000",
+    "dance",
+    "again",
+    "10 0 0 a",
+  )
   guess = each("", "against 4 3 3", "against 9 0 0", "against wind 3 a", "against")
   expect session.reply("try {order} {guess}") == session.reply(order)
 }
@@ -280,4 +289,45 @@ test "the prompt suggests an order to play or to try" {
   var session = Session(Game(7))
   expect session.opening()
     .ends_with("Bloom, wind, bury? (such as '4 3 3', 'try 4 3 3', 'odds' or 'help')\n")
+}
+
+const buries_nothing = """
+  That names a street to bury in, but buries nothing. To choose where seed
+  blooms, type an order such as 'bloom rest e'.
+
+  """
+
+test "a short order that names a street and buries nothing is refused" {
+  var session = Session(Game(7))
+  prompt = session.prompt()
+  for line in [
+    "10 0 0 a",
+    "10 0 0 i",
+    "7 3 rest d",
+    "try rest 0 0 a",
+    "try 4 3 3 against 10 0 0 c",
+  ] {
+    expect session.reply(line) == buries_nothing + prompt
+  }
+
+  expect session.reply("go") == "Try an order first.\n{prompt}"
+  expect session.reply("try bloom 10 a, bury 0 d").contains("\nYou:     bloom 10 in A\n")
+  expect session.reply("9 0 1 a")
+    .starts_with("\nYou:     bloom 2 in A, 1 in D, 4 in E, 2 in G; bury 1 in A\n")
+}
+
+test "any other fault in an order is told before its empty burial" {
+  var session = Session(Game(7)), paused = Session(Game(7), pauses: true)
+  lead = each("", "try ")
+  (order, advice) = each(
+    ("9 0 0 a", "That adds up to 9, but you have 10 seeds to divide."),
+    ("11 0 0 i", "That adds up to 11, but you have 10 seeds to divide."),
+    ("11 0 rest a", "That uses more seed than you have, so there's no rest."),
+    ("rest rest 0 a", "Only one share can be the rest."),
+    ("10 0 0 z", "Name a street by its letter, from A to I."),
+  )
+  expect session.reply("{lead}{order}") == "{advice}\n{session.prompt()}"
+  expect session.reply("try 4 3 3 against {order}")
+    == "{advice.replace("you have", "the creeper has")}\n{session.prompt()}"
+  expect paused.reply("{lead}10 0 0 a").starts_with("Nothing is sown yet. Look at this year's map")
 }
