@@ -331,3 +331,37 @@ test "any other fault in an order is told before its empty burial" {
     == "{advice.replace("you have", "the creeper has")}\n{session.prompt()}"
   expect paused.reply("{lead}10 0 0 a").starts_with("Nothing is sown yet. Look at this year's map")
 }
+
+type YearsPlayed = Int where 0 <= it <= 11
+
+test "a street that a short order names gets a hoard, or else the order is refused" (
+  number: u32,
+  years: YearsPlayed,
+  move: Move,
+) {
+  var session = Session(Game(number))
+  for _ in 0..years { _ = session.reply("rest 2 3") }
+
+  for (side, lead) in [
+    (Side.flowers, ""),
+    (Side.flowers, "try "),
+    (Side.creeper, "try wind all against "),
+  ] {
+    for buried in 0..=1 {
+      blooms = session.game.town.seed(side) - move.wind - buried
+      place = move.street.letter
+      long = answer_to("{lead}bloom {blooms} wind {move.wind} bury {buried} {place}", session)
+      expect not long.contains("buries nothing")
+
+      for amounts in [
+        "{blooms} {move.wind} {buried}",
+        "rest {move.wind} {buried}",
+        "{blooms} rest {buried}",
+        "{blooms} {move.wind} rest",
+      ] {
+        expect answer_to("{lead}{amounts} {place}", session)
+          == if buried == 0 { buries_nothing + session.prompt() } else { long }
+      }
+    }
+  }
+}
