@@ -34,6 +34,7 @@ The game's own `rules` page (src/guide.stet) gives the order of a year and its n
 - Seed with no street named is placed as the creeper would place it: blooms where streets are cheapest to win, and a hoard where water is likeliest. If no street is within reach, it rides the wind.
 - A hurricane is certain in a street when the forecast is 100% hurricane, and every ghaut that has a chance runs through it. Skipping it doesn't change how the other streets are judged. I may still name it, `again` still repeats it, and a hoard may still be placed there.
 - The prompt suggests a third of the seed, rounded down, for the wind, as much to bury, and the rest to bloom. From year 10 it buries nothing, and blooms that third. With no street in reach, it suggests only `wind all`.
+- A short order that names a street and buries nothing, by 0 or by a `rest` that comes to 0, is refused. Any other fault in that order is told first. A long order may bury 0 in a street.
 - Unless I give a guess, `try` supposes that the creeper plays the prompt's split of its own seed, with no street named.
 - A guess is refused as an order is, but in words about the creeper. Any fault in my order is told first, even if the guess is missing or can't be read.
 - A `try` that's refused, even just for its guess, leaves `go` with the order that it had.

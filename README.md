@@ -32,8 +32,9 @@ so any of the first three lines is a first move:
     e                                           list the layers of street E
     layers, map, rules, help, quit
 
-Blooms with no street named skip any street that a hurricane is certain to run through, and so do
-the creeper's. You can still name that street.
+The street in a short order is only for burying, so `10 0 0 a` is refused. Blooms with no street
+named skip any street that a hurricane is certain to run through, and so do the creeper's. You can
+still name that street.
 
 From year 2, `again` blooms and buries just what last year's "You:" line says, street by street, and
 gives the rest of your seed to the wind. If you now have too few seeds for that, or can't reach one

@@ -11,7 +11,12 @@ pub type Way = bloom | wind | bury
 pub type Amount = seeds(u16) | rest
 
 // One part of an order, such as "bury 3 in E".
-pub data Share { way: Way, amount: Amount, street: Street? = none }
+pub data Share {
+  way: Way,
+  amount: Amount,
+  street: Street? = none,
+  needs_seed: Bool = false,  // as a short order's burial does, if it names a street
+}
 
 pub type Order = shares(List<Share>) | again
 
@@ -36,6 +41,7 @@ pub table Mistake | advice: Str {
   aimed_wind      | "The wind goes where it likes, so it takes no street."
   two_rests       | "Only one share can be the rest."
   overspent       | "That uses more seed than you have, so there's no rest."
+  buries_nothing  | "That names a street to bury in, but buries nothing. To choose where seed blooms, type an order such as 'bloom rest e'."
   too_soon        | "Nothing is sown yet. Look at this year's map and forecast first."
   nothing_tried   | "Try an order first."
   no_last_year    | "There's no last year to repeat."
@@ -71,7 +77,7 @@ fn parse_short_order(words: [Text]) -> List<Share> {
   [
     Share { way: :bloom, amount: parse_amount(words[0]) },
     Share { way: :wind, amount: parse_amount(words[1]) },
-    Share { way: :bury, amount: parse_amount(words[2]), street },
+    Share { way: :bury, amount: parse_amount(words[2]), street, needs_seed: street is not none },
   ]
 }
 
@@ -193,6 +199,12 @@ pub fn make_plan(shares: [Share], town: Town, side: Side, forecast: Forecast) ->
 
   spare = town.seed(side) - shares.sum(share => share.amount.or_rest(0))
   if rests == 1 and spare < 0 { fail Mistake.overspent }
+
+  // A wrong total is told before this.
+  adds_up = rests == 1 or spare == 0
+  if adds_up and shares.any(share => share.needs_seed and share.amount.or_rest(spare) == 0) {
+    fail Mistake.buries_nothing
+  }
 
   var plan = Plan {}, loose_blooms = 0
   for at, share in shares {

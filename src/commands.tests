@@ -11,7 +11,7 @@ expect parse("QUIT") == :quit
 expect parse("Again") == :sow(:again)
 expect parse("e") == :look(:exchange)
 expect parse("look at Bell Lane") == :look(:bell)
-expect parse("4 3 3 g") == parse("Bloom 4, wind 3 and bury 3 in Guava Alley")
+expect plan_for("4 3 3 g") == plan_for("Bloom 4, wind 3 and bury 3 in Guava Alley")
 
 test suggested_order {
   9, 1   => "3 3 3"
@@ -43,6 +43,7 @@ test "each mistake is named" {
   expect parse("wind 3 a") fails :aimed_wind
   expect plan_for("rest rest 1") fails :two_rests
   expect plan_for("11 0 rest") fails :overspent
+  expect plan_for(each("10 0 0 a", "7 3 rest d", "0 all 00 in Bell Lane")) fails :buries_nothing
 }
 
 test "an order's seed is neither lost nor moved to another use" (
@@ -51,7 +52,13 @@ test "an order's seed is neither lost nor moved to another use" (
   bury: u8,
   street: Street,
 ) {
-  plan = plan_for("{bloom} {wind} {bury} {street.letter}")
+  line = "{bloom} {wind} {bury} {street.letter}"
+  if bury == 0 and Int(bloom) + wind == 10 {
+    expect plan_for(line) fails :buries_nothing
+    return
+  }
+
+  plan = plan_for(line)
   expect plan.bloom.sum() == bloom and plan.wind == wind
   expect plan.bury.sum() == bury and plan.bury[Int(street)] == bury
 }

@@ -54,7 +54,7 @@ type Few = Int where 0 <= it <= 4
 data Move { wind: Few, bury: Few, street: Street }
 
 fn Move.line(self, town: Town) -> Text {
-  place = if town.reaches(:flowers, @street) { @street.letter } else { "" }
+  place = if @bury > 0 and town.reaches(:flowers, @street) { @street.letter } else { "" }
   "rest {@wind} {@bury} {place}"
 }
 
