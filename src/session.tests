@@ -365,3 +365,30 @@ test "a street that a short order names gets a hoard, or else the order is refus
     }
   }
 }
+
+test "a refused 'try' says what 'go' would still sow" {
+  var session = Session(Game(7, :patient))
+  prompt = session.prompt()
+  wrong_total = "That adds up to 3, but you have 10 seeds to divide.\n"
+  expect session.reply("try 1 1 1") == wrong_total + prompt
+
+  held = "You:     bloom 1 in A, 2 in E, 1 in G; wind 3; bury 3 in E\n"
+  expect session.reply("try 4 3 3").contains(held)
+  for (line, refusal) in [
+    ("try 0 0 10 against 1 1 1", "That adds up to 3, but the creeper has 10 seeds to divide.\n"),
+    (
+      "try bloom rest c",
+      "Cistern Road is too far from your flowers. Try a nearer street, or the wind.\n",
+    ),
+    ("try", "I didn't follow that.\n"),
+    ("try again", "There's no last year to repeat.\n"),
+    ("try 10 0 0 a", buries_nothing),
+  ] {
+    expect session.reply(line) == "{refusal}'go' would still sow this:\n{held}{prompt}"
+  }
+
+  expect session.reply("1 1 1") == wrong_total + prompt
+  expect session.reply("go").starts_with("\n{held}")
+  expect session.reply("try 1 1 1")
+    == "That adds up to 3, but you have 13 seeds to divide.\n{session.prompt()}"
+}

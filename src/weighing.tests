@@ -168,8 +168,11 @@ test "neither a bad guess nor a look around makes 'go' forget" {
       E year 1: 16% that 3# wake as 3#
     Nothing is sown yet. Type 'go' to sow it.
     """
-  expect session.answer("try 5 5 0 against 5 5 5")
-    == "That adds up to 15, but the creeper has 10 seeds to divide."
+  expect session.answer("try 5 5 0 against 5 5 5") == """
+    That adds up to 15, but the creeper has 10 seeds to divide.
+    'go' would still sow this:
+    You:     bloom 1 in A, 1 in G; wind 2; bury 6 in D
+    """
   _ = session.reply("d")
   _ = session.reply("map")
   expect session.moves_after("go") == """
