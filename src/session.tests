@@ -392,3 +392,51 @@ test "a refused 'try' says what 'go' would still sow" {
   expect session.reply("try 1 1 1")
     == "That adds up to 3, but you have 13 seeds to divide.\n{session.prompt()}"
 }
+
+// A line that's refused in any year, for each way that a line can be.
+const bad_orders: List<Text> = [
+  "dance",
+  "4 3 3 z",
+  "bloom x",
+  "wind 70000",
+  "5 5",
+  "wind 3 a",
+  "rest rest 1",
+  "99 0 rest",
+  "rest 0 0 e",
+  "1 1 1",
+  "again 2",
+  "dance try",
+  "wind all against",
+  "wind all against 1 1 1",
+  "wind all against rest 0 0 e",
+]
+
+test "each refused 'try', and no other refusal, names the order that 'go' then sows" (
+  number: u32,
+  years: YearsPlayed,
+  dropped: Move,
+  kept: Move,
+) {
+  var session = Session(Game(number))
+  for _ in 0..years { _ = session.reply("rest 2 3") }
+
+  untried = session
+  for move in [dropped, kept] { _ = session.reply("try {move.line(session.game.town)}") }
+  told = answer_to("go", session)
+  sown = told.trim_start().cut_text("Creeper:").0
+  prompt = session.prompt()
+  for order in bad_orders {
+    for lead in ["try", " TRY,", "and try"] {
+      line = "{lead} {order}"
+      refusal = answer_to(line, untried)
+      expect not refusal.contains("'go'")
+      expect session.reply(line)
+        == "{refusal.trim_suffix(prompt)}'go' would still sow this:\n{sown}{prompt}"
+    }
+
+    for line in [order, "trying {order}"] { expect session.reply(line) == answer_to(line, untried) }
+  }
+
+  expect session.reply("go") == told
+}
