@@ -17,6 +17,7 @@ What should `again` do when last year's sowing can't be repeated, because I have
 11. `again` blooms and buries just what I did last year, street by street.
 12. A year played by `again` goes exactly as if I'd typed that order in full.
 13. Blooms with no street named never go where a hurricane is certain, for either side.
+14. `go` sows just what a refusal said it would.
 
 ## Other rules
 The game's own `rules` page (src/guide.stet) gives the order of a year and its numbers. Beyond that:
@@ -37,7 +38,7 @@ The game's own `rules` page (src/guide.stet) gives the order of a year and its n
 - A short order that names a street and buries nothing, by 0 or by a `rest` that comes to 0, is refused. Any other fault in that order is told first. A long order may bury 0 in a street.
 - Unless I give a guess, `try` supposes that the creeper plays the prompt's split of its own seed, with no street named.
 - A guess is refused as an order is, but in words about the creeper. Any fault in my order is told first, even if the guess is missing or can't be read.
-- A `try` that's refused, even just for its guess, leaves `go` with the order that it had.
+- A `try` that's refused, even just for its guess, leaves `go` with the order that it had, and shows that order. That goes for a `try` that can't be read too, and for no other refusal.
 - If last year's sowing can't be repeated, `again` and `try again` are refused in the same words as that order typed out with `wind rest`. Too few seeds is told before a street out of reach.
 - In year 1, `again` and `try again` say "There's no last year to repeat."
 - `again` is a whole order, and only mine. It takes no street or number, and can't be a guess at the creeper's order.

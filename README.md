@@ -51,7 +51,8 @@ You can weigh a year before you play it:
 `try` gives each side's chance of covering each street and of ending the year ahead, and then the
 `odds` with both moves' seed buried. The chances cover every weather that the forecast allows, but
 the creeper's move is only a guess: unless you give one, it splits its seed as the prompt would
-suggest. After `go` it makes its own move.
+suggest. After `go` it makes its own move. If a `try` is refused, `go` keeps the order that it had,
+and the refusal shows you that order.
 
 ## What's proved
 The numbers are those of the rules in NOTES.md. A plan is how many seeds a side blooms and buries in

@@ -20,6 +20,11 @@ fn Session.answer(edit self, line: Str) -> Text {
   answer
 }
 
+// What follows a refusal of the line, while "go" holds an order.
+fn reminder(line: Str, held: Str) -> Text {
+  if line.starts_with("try") { "\n'go' would still sow this:\nYou:     {held}" } else { "" }
+}
+
 test "seed that was placed for me goes back to the same streets" {
   var session = Session(Game(7))
   expect session.sown_by("4 3 3") == "bloom 1 in A, 2 in E, 1 in G; wind 3; bury 3 in E"
@@ -103,8 +108,9 @@ test "the first year has nothing to repeat, even after a 'try'" {
   expect session.answer(line) == "There's no last year to repeat."
   expect session.answer("go") == "Try an order first."
   _ = session.reply("try 4 3 3")
-  expect session.answer(line) == "There's no last year to repeat."
-  expect session.sown_by("go") == "bloom 1 in A, 2 in E, 1 in G; wind 3; bury 3 in E"
+  held = "bloom 1 in A, 2 in E, 1 in G; wind 3; bury 3 in E"
+  expect session.answer(line) == "There's no last year to repeat." + reminder(line, held)
+  expect session.sown_by("go") == held
   expect session.sown_by("Again") == "bloom 1 in A, 2 in E, 1 in G; wind 6; bury 3 in E"
 }
 
@@ -140,6 +146,7 @@ test "with a street out of reach, 'again' is refused and not moved" {
   line = each("again", "try again")
   expect session.answer(line)
     == "Indigo Wharf is too far from your flowers. Try a nearer street, or the wind."
+      + reminder(line, "bloom 1 in A; wind 13")
   expect session.sown_by("go") == "bloom 1 in A; wind 13"
 }
 

@@ -143,6 +143,9 @@ pub fn parse(line: Str) -> Command {
   }
 }
 
+// True if the line is a "try", even one that can't be read.
+pub fn is_trial(line: Str) -> Bool { words_of(line) is ["try", ..] }
+
 // The order that the prompt suggests. In the last years, buried seed has no time left to grow.
 pub fn suggested_order(seed: Size, year: Year) -> Text {
   third = seed / 3

@@ -194,6 +194,13 @@ fn explain(refusal: Refusal) -> Text {
   }
 }
 
+// What follows the refusal of a line. A refused "try" leaves "go" with an order that the player may
+// have moved on from.
+fn Session.reminder(self, line: Str) -> Text {
+  plan = @tried else return ""
+  if commands.is_trial(line) { "'go' would still sow this:\n" + story.your_move(plan) } else { "" }
+}
+
 // The plan that a line asks for, if it's an order that can be read, or "go" for one that was tried.
 // This is for claims to name.
 fn Session.plan_in(self, line: Str) -> Plan? {
@@ -243,6 +250,14 @@ pub fn Session.reply(edit self, line: Str) -> Text {
     @tried == if @game.years_played == old @game.years_played { old @tried } else { none }
   }
 
+  // A "try" that's refused ends by showing that order.
+  claim if commands.is_trial(line)
+      and (old self).trial_in(line) is none
+      and old @tried is some(plan) {
+    @tried == plan
+      and result.ends_with("'go' would still sow this:\n" + story.your_move(plan) + @prompt())
+  }
+
   @obey(line) catch e {
     problem = match e {
       Mistake(mistake) => copy mistake.advice
@@ -250,7 +265,7 @@ pub fn Session.reply(edit self, line: Str) -> Text {
       BadGuess(guess) => guess.advice
     }
 
-    paragraph(problem) + @prompt()
+    paragraph(problem) + @reminder(line) + @prompt()
   }
 }
 

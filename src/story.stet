@@ -24,8 +24,10 @@ fn plan_line(label: Str, plan: Plan) -> Text {
   paragraph(parts.join("; "), label.pad_end(9))
 }
 
+pub fn your_move(plan: Plan) -> Text { plan_line("You:", plan) }
+
 pub fn moves(plans: Plans) -> Text {
-  plan_line("You:", plans.flowers) + plan_line("Creeper:", plans.creeper)
+  your_move(plans.flowers) + plan_line("Creeper:", plans.creeper)
 }
 
 fn weather_lines(weather: Weather, layout: Layout) -> Text {
