@@ -1,5 +1,6 @@
 import ./creeper
 import ./plan { Plans }
+import ./session { Session }
 import ./streets { Ghaut, Row }
 import ./weather { Ashfall, Rain }
 
@@ -87,4 +88,59 @@ test "the ending names the side that covers most streets, and counts the seed th
   expect text.contains("The creeper wins, {most} to {yellow}.") == (green > yellow)
   expect text.contains("a draw, with {most} each.") == (yellow == green)
   expect text.contains("Under the ash, {asleep} of your seeds") == (asleep > 0)
+}
+
+// The reply to the last of some orders.
+fn last_reply(take game: Game, orders: [Text]) -> Text {
+  var session = Session(game), reply = ""
+  for order in orders { reply = session.reply(order) }
+  reply
+}
+
+test "buried balconies are told before the climbs, even where nobody climbs" {
+  expect last_reply(Game(17), List.filled(4, "rest 2 4")).contains("""
+    wind is blowing. Showers trickle down C-E-I, and wear away up to 2 ft.
+    * The ash buries your balconies in Almond Rise and Bell Lane.
+    * You climb to the balconies of Exchange Square and Fiddlers Row.
+    # The creeper climbs to the roofs of Almond Rise.
+    - The yellow fades from Almond Rise, Bell Lane and Indigo Wharf.
+    """)
+}
+
+test "my buried balconies are told before the creeper's, and after the wakings" {
+  expect last_reply(Game(9116), List.filled(9, "rest 4 0")).contains("""
+      as 1 plant.
+    * The ash buries your balconies in Drummers Yard.
+    # The ash buries the creeper's balconies in Exchange Square.
+    * You climb to the roofs of Exchange Square.
+    # The creeper climbs to the roofs of Drummers Yard.
+    """)
+}
+
+test "buried balconies are told even if their holder climbs, and wrap as the climbs do" {
+  expect last_reply(Game(4730), ["4 3 3", "5 4 4", "5 4 4", "5 5 5", "7 5 5", "6 6 6"]).contains("""
+    * The ash buries your balconies in Almond Rise, Cistern Road, Drummers Yard,
+      Fiddlers Row, Guava Alley and Indigo Wharf.
+    * You climb to the roofs of Almond Rise, Cistern Road, Drummers Yard, Guava
+      Alley and Indigo Wharf.
+    """)
+  expect last_reply(Game(2, :patient), ["4 2 4"] + List.filled(7, "again")).contains("""
+    # The ash buries the creeper's balconies in Bell Lane, Fiddlers Row and Indigo
+      Wharf.
+    * You climb to the balconies of Exchange Square.
+    """)
+}
+
+// E rises to 14 ft, past its roofs at 13, and a storm cuts it to 8.
+test "balconies last if that year's rain cuts the ash back below the roofs" {
+  reply = last_reply(Game(6), ["4 3 3", "5 4 4", "5 4 4", "6 4 4", "6 5 5", "6 5 5"])
+  expect not reply.contains("The ash buries")
+  expect reply.contains("""
+    D Drummers Yard, 15 ft    E Exchange Square, 8 ft   F Fiddlers Row, 15 ft
+    ****........ yours 8-0    ******###### yours 8-6    ******.##### yours 10-5
+    roofs ****                balconies **              roofs ****
+    """)
+  expect last_reply(Game(6), ["rules"])
+    .replace("\n   ", " ")
+    .contains("Balconies last if that year's rain cuts the ash back below the roofs.")
 }
