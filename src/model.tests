@@ -19,7 +19,11 @@ data Ground {
   roofs: Int? = none,
 }
 
-pub type Hill { courses: List<Text>, grounds: List<Ground> }
+pub type Hill {
+  courses: List<Text>,
+  grounds: List<Ground>,
+  buried: List<(Int, Int)> = [],  // the street and side of the balconies that last year buried
+}
 
 // The streets of the left, centre and right ghauts.
 fn courses_of(layout: Layout) -> List<Text> {
@@ -55,6 +59,10 @@ fn Ground.lose(edit self, percent: Int) {
 
 pub fn Hill.covered(self, side: Side) -> Int {
   @grounds.count(ground => ground.holder() == Int(side))
+}
+
+pub fn Hill.has_just_buried(self, side: Side, street: Street) -> Bool {
+  @buried.has((Int(street), Int(side)))
 }
 
 // Deals the plants out a round at a time, to the nearest streets that haven't had their fill.
@@ -121,6 +129,7 @@ pub fn Hill.pass_year(edit self, year: Int, plans: Plans, weather: Weather) {
   }
 
   // 6. Each street is thinned, and whoever covers it climbs.
+  @buried = []
   for street, edit ground in @grounds {
     crowd = ground.plants.sum()
     if crowd > 12 {
@@ -128,6 +137,7 @@ pub fn Hill.pass_year(edit self, year: Int, plans: Plans, weather: Weather) {
     }
 
     if ground.feet.size >= [11, 13, 15][street / 3] {
+      if ground.balconies is some(side) { @buried.push((street, side)) }
       ground.balconies = none
       ground.roofs = ground.holder() else ground.roofs
     } else if ground.feet.size >= [4, 6, 8][street / 3] {

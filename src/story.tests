@@ -1,4 +1,5 @@
-import ./creeper
+import ./creeper { Temperament }
+import ./model { Hill }
 import ./plan { Plans }
 import ./session { Session }
 import ./streets { Ghaut, Row }
@@ -143,4 +144,31 @@ test "balconies last if that year's rain cuts the ash back below the roofs" {
   expect last_reply(Game(6), ["rules"])
     .replace("\n   ", " ")
     .contains("Balconies last if that year's rain cuts the ash back below the roofs.")
+}
+
+test "the story tells of just the balconies that a plain hill buries that year" (
+  number: u32,
+  styles: [Temperament; 12],
+) {
+  var game = Game(number)
+  var hill = Hill(game.town.layout)
+  for style in styles {
+    report = game.play(creeper.choose_plan(style, :flowers, game.town, game.year(), game.forecast))
+    hill.pass_year(report.year, report.plans, report.weather)
+
+    wanted = Side.all.filter_map(side => {
+      streets = Street.all.filter(street => hill.has_just_buried(side, street))
+      lead = ["* The ash buries your", "# The ash buries the creeper's"][Int(side)]
+      titles = listed(streets.map(street => copy street.title))
+      if streets.is_empty() { none } else { "{lead} balconies in {titles}." }
+    })
+
+    told = year_told(report, game.town).replace("\n  ", " ")
+    expect told.lines().filter(line => line.contains("buries")).join("\n") == wanted.join("\n")
+
+    kinds = ["the rain finds", "buries", "climb"]
+    expect told.lines()
+      .filter_map(line => kinds.find_where(kind => line.contains(kind)))
+      .is_sorted()
+  }
 }
