@@ -18,6 +18,7 @@ What should `again` do when last year's sowing can't be repeated, because I have
 12. A year played by `again` goes exactly as if I'd typed that order in full.
 13. Blooms with no street named never go where a hurricane is certain, for either side.
 14. `go` sows just what a refusal said it would.
+15. The story tells of just the balconies that were buried that year.
 
 ## Other rules
 The game's own `rules` page (src/guide.stet) gives the order of a year and its numbers. Beyond that:
@@ -28,6 +29,7 @@ The game's own `rules` page (src/guide.stet) gives the order of a year and its n
 - Both sides can see all buried seed, and it counts for nothing at the end.
 - Nobody covers a street where the sides are level, and nobody climbs from it.
 - Balconies and roofs stay with their holder when rain cuts the street down out of their reach.
+- Buried balconies are told even if their holder climbs to the roofs. Each side gets one sentence at most, mine first, after the wakings and before the climbs, with the streets from A to I. Balconies that nobody held aren't told.
 - A woken hoard doesn't spill just because its street is full. What stays is thinned, even beside an empty street.
 - A hoard with more than enough plants to fill the hill is shared evenly among all nine streets.
 - Plants that survive ash, floods or crowding are rounded down.

@@ -94,6 +94,9 @@ pub fn Game.play(edit self, flowers: Plan) -> Report {
       and every waking in result.events.wakings { has_its_plants(waking, result.year) }
   }
 
+  // The balconies that are told of are just those that the ash buried.
+  claim if succeeds { @town.has_buried(result.events.buried_balconies, old @town) }
+
   // The creeper plays by the same rules, and goes only by what's on the screen.
   claim if succeeds { (old @town).allows(:creeper, result.plans.creeper) }
   claim @temperament == old @temperament

@@ -96,7 +96,8 @@ pub fn rules() -> Text {
         A street holds {room} plants, and both sides are thinned in proportion to fit. The side with
         more covers it, and takes its balconies (worth {Perch.balconies.plants} plants) or roofs
         (worth {Perch.roofs.plants}) if the ash has brought them within reach. Weather spares those,
-        until ash that reaches the roofs buries the balconies.
+        until ash that reaches the roofs buries the balconies. Balconies last if that year's rain
+        cuts the ash back below the roofs.
         """,
       "6. ",
     )

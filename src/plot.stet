@@ -1,5 +1,5 @@
 // What grows on one street and lies under it, and what ash and rain do to that.
-import ./ash { Ash, Layer, Year }
+import ./ash { Ash, Layer, Year, feet_of }
 import ./sides { Side, Tally }
 import ./streets { Row }
 
@@ -105,10 +105,21 @@ pub fn perch_in_reach(row: Row, depth: Size) -> Perch? {
   if depth >= row.roofs { :roofs } else if depth >= row.balconies { :balconies } else { none }
 }
 
+pub spec fn Plot.is_ash_at_roofs(self, row: Row) -> Bool {
+  feet_of(@ash.layers) >= [11, 13, 15][Int(row)]
+}
+
+// True if the balconies are gone where the ash reaches the roofs, and otherwise somebody still
+// holds any that were `held`.
+pub spec fn Plot.has_settled_balconies(self, row: Row, held: Side?) -> Bool {
+  if @is_ash_at_roofs(row) { @balconies is none } else { held is none or @balconies is not none }
+}
+
 // Ends the year: the side that covers the street climbs to the perch that's within reach.
 // Returns that perch if it changed hands. One that's out of reach stays with whoever has it.
 pub fn Plot.settle(edit self, row: Row) -> Perch? {
   claim @ash.layers == old @ash.layers
+  claim @has_settled_balconies(row, old @balconies)
 
   @plants = thinned(@plants)
   perch = try perch_in_reach(row, @ash.depth())

@@ -71,6 +71,15 @@ fn waking_lines(report: Report, street: Street, side: Side) -> Text {
   )
 }
 
+fn balcony_lines(report: Report, side: Side) -> Text {
+  streets = Street.all.filter(street => report.events.buried_balconies[Int(street)] == side)
+  if streets.is_empty() { return "" }
+
+  whose = if side is :flowers { "your" } else { "the creeper's" }
+  places = listed(streets.map(street => copy street.title))
+  paragraph("The ash buries {whose} balconies in {places}.", "{side.mark} ")
+}
+
 fn climb_lines(report: Report, town: Town, side: Side) -> Text {
   climbs =
     report.events.climbs.filter(climb => town.plot(climb.street).holder_of(climb.perch) == side)
@@ -93,6 +102,7 @@ pub fn year_told(report: Report, town: Town) -> Text {
     for street in Street.all { text += waking_lines(report, street, side) }
   }
 
+  for side in Side.all { text += balcony_lines(report, side) }
   for side in Side.all { text += climb_lines(report, town, side) }
   text
 }

@@ -97,7 +97,12 @@ pub fn Town.refusal(self, side: Side, plan: Plan) -> Refusal? {
 }
 
 pub data Climb { street: Street, perch: Perch }
-pub data Events { wakings: List<Waking>, climbs: List<Climb> }
+
+pub data Events {
+  wakings: List<Waking>,
+  buried_balconies: List<Side?>,  // for each street, whose they were
+  climbs: List<Climb>,
+}
 
 fn fresh_layer(street: Street, year: Year, plans: Plans, weather: Weather) -> Layer {
   seed = Tally {
@@ -182,6 +187,17 @@ pub spec fn Town.has_weathered_since(
   }
 }
 
+// True if `buried` names last year's holder of the balconies in just the streets where the ash now
+// reaches the roofs. Those balconies are gone, and no others are.
+pub spec fn Town.has_buried(self, buried: [Side?], before: Town) -> Bool {
+  buried.size == 9 and every street: Street {
+    plot = @plots[Int(street)]
+    held = before.plots[Int(street)].balconies
+    plot.has_settled_balconies(street.row, held)
+      and buried[Int(street)] == if plot.is_ash_at_roofs(street.row) { held } else { none }
+  }
+}
+
 // Blooms open, ash falls, the wind drops its seed on the ash, and then it rains.
 // Returns the layers that the rain opened.
 fn weather_street(
@@ -195,6 +211,7 @@ fn weather_street(
   claim has_weathered(plot.ash.layers, old plot.ash.layers, street, layout, year, plans, weather)
   claim result
     == with_new_layer(old plot.ash.layers, street, year, plans, weather)[plot.ash.layers.size..]
+  claim plot.balconies == old plot.balconies
 
   plot.grow(Tally.by(side => plans.of(side).bloom[Int(street)] * plants_per_bloom))
   plot.take_ash(fresh_layer(street, year, plans, weather))
@@ -214,6 +231,7 @@ fn Town.take_weather(edit self, year: Year, plans: Plans, weather: Weather) -> L
   claim @has_weathered_since(old self, year, plans, weather)
   claim @has_woken(result, old self, year, plans, weather)
   claim every waking in result { has_its_plants(waking, year) }
+  claim every at, plot in @plots { plot.balconies == (old @plots)[at].balconies }
 
   var wakings = List<Waking>()
   for at, street in Street.all {
@@ -251,9 +269,22 @@ fn Town.take_weather(edit self, year: Year, plans: Plans, weather: Weather) -> L
 fn Town.settle(edit self, arrivals: [Tally; street_count]) -> List<Climb> {
   claim @layout == old @layout
   claim every at, plot in @plots { plot.ash.layers == (old @plots)[at].ash.layers }
+  claim every street: Street {
+    @plots[Int(street)].has_settled_balconies(street.row, (old @plots)[Int(street)].balconies)
+  }
 
   var climbs = List<Climb>()
-  for street in Street.all {
+  for at, street in Street.all {
+    invariant every other: Street {
+      plot = @plots[Int(other)]
+      held = (old @plots)[Int(other)].balconies
+      if Int(other) < at {
+        plot.has_settled_balconies(other.row, held)
+      } else {
+        plot.balconies == held
+      }
+    }
+
     @plots[Int(street)].grow(arrivals[Int(street)])
     if @plots[Int(street)].settle(street.row) is some(perch) {
       climbs.push(Climb { street, perch })
@@ -269,8 +300,14 @@ pub fn Town.pass_year(edit self, year: Year, plans: Plans, weather: Weather) -> 
   claim @has_weathered_since(old self, year, plans, weather)
   claim @has_woken(result.wakings, old self, year, plans, weather)
   claim every waking in result.wakings { has_its_plants(waking, year) }
+  claim @has_buried(result.buried_balconies, old self)
 
+  held = @plots.map(plot => plot.balconies)
   wakings = @take_weather(year, plans, weather)
   climbs = @settle(seedlings(wakings))
-  Events { wakings, climbs }
+
+  // A rival can take balconies over, but only the ash leaves them with nobody.
+  buried_balconies =
+    Street.all.map(street => if @plot(street).balconies is none { held[Int(street)] } else { none })
+  Events { wakings, buried_balconies, climbs }
 }
