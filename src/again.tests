@@ -136,7 +136,15 @@ test "with too few seeds, 'again' is refused and not trimmed" {
   var session = Session(Game(1))
   expect session.reply("bury all d").contains("You have 9 seeds")
   line = each("again", "try again")
-  expect session.answer(line) == "That uses more seed than you have, so there's no rest."
+  refusal = "Last year's blooms and burials take 10 seeds, but you have only 9."
+  expect session.answer(line) == refusal
+  expect session.answer("bury 10 d, wind rest")
+    == "That uses more seed than you have, so there's no rest."
+
+  _ = session.reply("try 3 3 3")
+  held = "bloom 3 in D; wind 3; bury 3 in E"
+  expect session.answer(line) == refusal + reminder(line, held)
+  expect session.sown_by("go") == held
 }
 
 test "with a street out of reach, 'again' is refused and not moved" {
