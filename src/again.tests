@@ -206,3 +206,27 @@ test "the help explains 'again' and 'try again'" {
   var session = Session(Game(7))
   expect session.answer("help").contains(each("\n  again  ", "\n  try again  "))
 }
+
+// Little or nothing rides the wind, so that losing a street leaves too few seeds.
+test "'again' gives both numbers just when seed is short, and never speaks of a rest" (
+  number: u32,
+  burials: [Few; 11],
+  uses_wind: Bool,
+) {
+  var session = Session(Game(number)), seed = 10
+  wind = if uses_wind { 1 } else { 0 }
+  for bury in burials {
+    needed = seed - wind
+    (_, some(prompt)) =
+      session.reply("rest {wind} {bury}").cut_text("\nYou have ") else panic("a prompt follows")
+    seed = prompt.cut(' ').0.to_int() else panic("the prompt counts my seed")
+    for line in ["again", "try again", "try again against 1 1 1"] {
+      var twin = copy session
+      reply = twin.reply(line)
+      expect not reply.contains("no rest")
+      expect reply.starts_with(
+        "Last year's blooms and burials take {needed} seeds, but you have only {seed}.\nYou have "
+      ) == (needed > seed)
+    }
+  }
+}
