@@ -1,8 +1,5 @@
 # Notes
 
-## Open question
-What should `again` do when last year's sowing can't be repeated, because I have too few seeds or a street is out of reach? The ticket doesn't say. Trimming or moving seed would break rule 11, and playing it anyway would break rule 3 or 5, so for now it's refused.
-
 ## Rules that must always hold
 1. My buried seed stays exactly where I left it, in its own year's layer, until the rain reaches it.
 2. Rain wears layers away from the top only, and wakes all the seed that it uncovers and no other.
@@ -39,9 +36,9 @@ The game's own `rules` page (src/guide.stet) gives the order of a year and its n
 - The prompt suggests a third of the seed, rounded down, for the wind, as much to bury, and the rest to bloom. From year 10 it buries nothing, and blooms that third. With no street in reach, it suggests only `wind all`.
 - A short order that names a street and buries nothing, by 0 or by a `rest` that comes to 0, is refused. Any other fault in that order is told first. A long order may bury 0 in a street.
 - Unless I give a guess, `try` supposes that the creeper plays the prompt's split of its own seed, with no street named.
-- A guess is refused as an order is, but in words about the creeper. Any fault in my order is told first, even if the guess is missing or can't be read.
+- A guess is refused as an order is, but in words about the creeper. Any fault in my order is told first, an empty burial included, even if the guess is missing or can't be read.
 - A `try` that's refused, even just for its guess, leaves `go` with the order that it had, and shows that order. That goes for a `try` that can't be read too, and for no other refusal.
-- If last year's sowing can't be repeated, `again` and `try again` are refused in the same words as that order typed out with `wind rest`. Too few seeds is told before a street out of reach.
+- If last year's sowing can't be repeated, `again` and `try again` are refused, at no cost. Too few seeds is told first, with how many it would take and how many I have. A street out of reach is told as for any order.
 - In year 1, `again` and `try again` say "There's no last year to repeat."
 - `again` is a whole order, and only mine. It takes no street or number, and can't be a guess at the creeper's order.
 - Chances are rounded to the nearest percent, and a half goes to the even one. Only the impossible is 0% and only the certain is 100%: the rest are "<1%" and ">99%".

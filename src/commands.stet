@@ -229,10 +229,14 @@ pub fn make_plan(shares: [Share], town: Town, side: Side, forecast: Forecast) ->
   plan
 }
 
+// Last year's blooms and burials take more seed than this year has given.
+pub data Shortfall { needed: Size, held: Size }
+
 // The plan for "again": the same blooms and burials, with the rest of the seed on the wind.
 // Its streets may now be out of reach, which is for the game to say.
 pub fn repeat_plan(last_sown: Plan?, seed: Size) -> Plan {
   last = last_sown else fail Mistake.no_last_year
-  wind = Size.of(seed - last.bloom.sum() - last.bury.sum()) else fail Mistake.overspent
+  needed = last.bloom.sum() + last.bury.sum()
+  wind = Size.of(seed - needed) else fail Shortfall { needed, held: seed }
   Plan { ..last, wind }
 }

@@ -1,7 +1,7 @@
 // A sitting at the game: each line that the player types gets some whole lines in reply.
 import ./ash { last_year }
 import ./board
-import ./commands { Mistake, Order }
+import ./commands { Mistake, Order, Shortfall }
 import ./game { Game }
 import ./guide
 import ./outlook
@@ -262,6 +262,8 @@ pub fn Session.reply(edit self, line: Str) -> Text {
     problem = match e {
       Mistake(mistake) => copy mistake.advice
       Refusal(refusal) => explain(refusal)
+      Shortfall(seed) =>
+        "Last year's blooms and burials take {seed.needed} seeds, but you have only {seed.held}."
       BadGuess(guess) => guess.advice
     }
 
