@@ -95,7 +95,8 @@ Apart from those, this is proved:
   the rounding, and which hoards are listed.
 - **`odds` and `try` give nothing away** (9). Two games with the same town, year and forecast get
   the same answers, whatever their dice and their creepers. For `try again`, you also have to have
-  sown the same in both last year.
+  sown the same in both last year. For a `try` that's refused, `go` has to hold the same order in
+  both, since the refusal shows it.
 - **`go` sows the plan that `try` last showed you** (10), just as if you'd typed it. No refused line
   changes that plan, and it's forgotten as soon as a year is played. That `try` accepts a legal
   order or `again`, and shows that order's own plan, is only tested.

@@ -283,13 +283,22 @@ pub proof fn weighing_gives_nothing_away(one: Session, other: Session, line: Str
   require one.game.town == other.game.town and one.game.forecast == other.game.forecast
   require one.game.years_played == other.game.years_played
 
-  claim if commands.parse(line) returns command and command is :odds | :weigh(:shares(_), _) {
+  claim if commands.parse(line) returns command and command is :odds {
+    answer_to(line, one) == answer_to(line, other)
+  }
+
+  // A "try" that's refused also shows the order that "go" holds, which the player has seen.
+  spec reminds_alike = one.trial_in(line) is not none or one.tried == other.tried
+  claim if commands.parse(line) returns command
+      and command is :weigh(:shares(_), _)
+      and reminds_alike {
     answer_to(line, one) == answer_to(line, other)
   }
 
   // "try again" also goes by last year's "You:" line, which the player has seen.
   claim if commands.parse(line) returns command
       and command is :weigh(:again, _)
+      and reminds_alike
       and one.game.last_sown == other.game.last_sown {
     answer_to(line, one) == answer_to(line, other)
   }
