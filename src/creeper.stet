@@ -3,9 +3,9 @@ import ./ash { Year }
 import ./plan { Plan }
 import ./sides { Side }
 import ./sowing { add_blooms, add_hoard }
+import ./streets { Street }
 import ./town { Town }
 import ./weather { Ashfall, Forecast, era_of }
-import ./streets { Street }
 
 // `buries` is the percentage of its seed that it buries in each era.
 // `roams` is the percentage of the rest that rides the wind when the ash will be light.

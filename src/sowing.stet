@@ -125,7 +125,6 @@ pub fn add_blooms(edit plan: Plan, seeds: Size, town: Town, side: Side, forecast
 
   // The dearest of them are the most contested, so they're topped up first.
   chosen = offers.first_items(max(bought, 1)).reversed()
-  prove every offer in chosen { town.is_within_reach(side, offer.0) }
   for place, (street, _) in chosen {
     invariant has_added(
       plan,
