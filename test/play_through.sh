@@ -63,3 +63,21 @@ go' | head -n 16
 } | timeout 20 "$PROGRAM" --game 2 --creeper patient > out
 grep -q '^Twelve years have passed' out
 test "$(grep -c '^You:     bloom 1 in A, 2 in E, 1 in G; wind [0-9]*; bury 4 in D$' out)" -eq 17
+
+# A 'try' of ten million bytes, and one of 200,000 shares that buries nothing in its guess, are both
+# refused. Each names the order that 'go' then sows.
+{
+  echo 'try 4 3 3'
+  printf 'try '
+  head -c 10000000 /dev/zero | tr '\0' x
+  echo
+  printf 'try wind all '
+  yes 'bury 0 bloom 0' | head -n 100000 | tr '\n' ' '
+  echo 'against 10 0 0 c'
+  echo go
+} | timeout 20 "$PROGRAM" --game 7 > out
+grep -q "I didn't follow that" out
+grep -q '^That names a street to bury in, but buries nothing' out
+test "$(grep -c "^'go' would still sow this:$" out)" -eq 2
+test "$(grep -c '^You:     bloom 1 in A, 2 in E, 1 in G; wind 3; bury 3 in E$' out)" -eq 4
+grep -q 'Year 2 of 12' out
