@@ -79,6 +79,10 @@ Apart from those, this is proved:
   twelve, or a ninth if they can fill the hill, and a few odd ones stay where they woke. Crowding
   may then thin them. Measuring the way from street to street, and planting the shares there, are
   only tested.
+- **A year's report names just the balconies that were buried** (15), with the side that held them.
+  They're the ones in streets where the ash ends the year at or above the roofs. Those are gone, and
+  all others that were held are still held by one side or the other. The story's sentences about
+  them are only tested.
 - **The creeper plays by your rules** (3, 5). Its plan always passes the same check as yours, and
   depends only on its temperament, the town, the year and the forecast.
 - **The weather is drawn from the year's forecast** (4), so nothing comes that had no chance. Ash,
@@ -87,6 +91,10 @@ Apart from those, this is proved:
 - **Your plan is accepted just when it's legal** (5). It has to use nine seeds and one more for each
   street that you cover, and bloom or bury only in or beside a street where you have a plant, a
   balcony or a roof. No seed is lost or added when an order is turned into a plan.
+- **Blooms with no street named never go where a hurricane is certain** (13). The creeper's plan
+  blooms nothing there. An order or a guess blooms there just the seeds that it names that street
+  for. How the other blooms are shared, and that your order is placed by this year's forecast, are
+  only tested. So is which streets a ghaut runs through.
 - **Only playing a legal plan changes the game** (5, 9). Any other line leaves even the dice alone,
   whether it's `odds`, `try`, a mistake, or an order that's typed while the game waits for Enter.
 - **A chance counts just the weathers in which the thing happens** (8). Each weather is taken once,
@@ -100,6 +108,9 @@ Apart from those, this is proved:
 - **`go` sows the plan that `try` last showed you** (10), just as if you'd typed it. No refused line
   changes that plan, and it's forgotten as soon as a year is played. That `try` accepts a legal
   order or `again`, and shows that order's own plan, is only tested.
+- **`go` sows just what a refusal said it would** (14). If a `try` is refused while `go` holds a
+  plan, that plan is shown just before the prompt, and `go` keeps it. That no other refusal shows it
+  is only tested.
 - **`again` blooms and buries just what you did last year** (11), street by street. An order that
   was only tried, or was refused, doesn't count.
 - **`again` plays the year as if you'd typed that order in full** (12), with the rest of your seed
@@ -112,6 +123,8 @@ Apart from those, this is proved:
 
 ## What's only tested
 - Every street that flowers tells its next memory (7).
+- A short order that names a street and buries nothing is refused.
+- An `again` that's short of seed says how many it would take, and how many you have.
 - Blooms, wind, smothering, floods, thinning and climbing. Whole games are compared with a plain
   model of the hill, in src/model.tests, which has its own numbers and calls none of the rules.
 - The chances match those of drawing all 10,000 sets of tickets on that plain hill.
