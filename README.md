@@ -79,7 +79,7 @@ Apart from those, this is proved:
   twelve, or a ninth if they can fill the hill, and a few odd ones stay where they woke. Crowding
   may then thin them. Measuring the way from street to street, and planting the shares there, are
   only tested.
-- **A year's report names just the balconies that were buried** (15), with the side that held them.
+- **A year's report names just the balconies that were buried** (13), with the side that held them.
   They're the ones in streets where the ash ends the year at or above the roofs. Those are gone, and
   all others that were held are still held by one side or the other. The story's sentences about
   them are only tested.
@@ -91,7 +91,7 @@ Apart from those, this is proved:
 - **Your plan is accepted just when it's legal** (5). It has to use nine seeds and one more for each
   street that you cover, and bloom or bury only in or beside a street where you have a plant, a
   balcony or a roof. No seed is lost or added when an order is turned into a plan.
-- **Blooms with no street named never go where a hurricane is certain** (13). The creeper's plan
+- **Blooms with no street named never go where a hurricane is certain** (12). The creeper's plan
   blooms nothing there. An order or a guess blooms there just the seeds that it names that street
   for. How the other blooms are shared, and that your order is placed by this year's forecast, are
   only tested. So is which streets a ghaut runs through.
@@ -108,12 +108,12 @@ Apart from those, this is proved:
 - **`go` sows the plan that `try` last showed you** (10), just as if you'd typed it. No refused line
   changes that plan, and it's forgotten as soon as a year is played. That `try` accepts a legal
   order or `again`, and shows that order's own plan, is only tested.
-- **`go` sows just what a refusal said it would** (14). If a `try` is refused while `go` holds a
+- **`go` sows just what a refusal said it would** (10). If a `try` is refused while `go` holds a
   plan, that plan is shown just before the prompt, and `go` keeps it. That no other refusal shows it
   is only tested.
 - **`again` blooms and buries just what you did last year** (11), street by street. An order that
   was only tried, or was refused, doesn't count.
-- **`again` plays the year as if you'd typed that order in full** (12), with the rest of your seed
+- **`again` plays the year as if you'd typed that order in full** (11), with the rest of your seed
   on the wind. In year 1, or if that order isn't legal now, it changes nothing.
 - **Twelve years, and most streets wins** (6). Each accepted plan takes one year, and the game is
   over after twelve. The winner has more plants in more streets, counting balconies as two and
