@@ -1,49 +1,27 @@
 // Sittings with "again", and the answers that the game's owner asked for.
 import ./game { Game }
+import ./helpers { Few, answer, moves_in, reminder, sown_by }
 import ./session { Session }
-
-// The "You:" line of a reply that tells a year, unwrapped and without its label.
-fn sown_in(reply: Str) -> Text? {
-  moves = try reply.strip_prefix("\nYou:")
-  moves.cut_text("Creeper:").0.words().list().join(" ")
-}
-
-fn Session.sown_by(edit self, line: Str) -> Text {
-  sown_in(@reply(line)) else panic("a year was played")
-}
-
-// What's said to a line that takes no time. The prompt has to follow, with the year as it was.
-fn Session.answer(edit self, line: Str) -> Text {
-  map = @reply("map")
-  (answer, some(prompt)) = @reply(line).cut_text("\nYou have ") else panic("a prompt follows")
-  expect map.ends_with("\nYou have {prompt}") and @reply("map") == map
-  answer
-}
-
-// What follows a refusal of the line, while "go" holds an order.
-fn reminder(line: Str, held: Str) -> Text {
-  if line.starts_with("try") { "\n'go' would still sow this:\nYou:     {held}" } else { "" }
-}
 
 test "seed that was placed for me goes back to the same streets" {
   var session = Session(Game(7))
-  expect session.sown_by("4 3 3") == "bloom 1 in A, 2 in E, 1 in G; wind 3; bury 3 in E"
-  expect session.sown_by("again") == "bloom 1 in A, 2 in E, 1 in G; wind 6; bury 3 in E"
+  expect sown_by(edit session, "4 3 3").yours == "bloom 1 in A, 2 in E, 1 in G; wind 3; bury 3 in E"
+  expect sown_by(edit session, "again").yours == "bloom 1 in A, 2 in E, 1 in G; wind 6; bury 3 in E"
 }
 
 test "an order that was only tried, or was refused, isn't repeated" {
   var session = Session(Game(17))
-  _ = session.sown_by("bloom 2 a, bloom 3 d, bury 2 e, bury 1 g, wind rest")
-  _ = (session.reply("try 0 0 rest"), session.answer("1 1 1"))
-  expect session.sown_by("again") == "bloom 2 in A, 3 in D; wind 3; bury 2 in E, 1 in G"
-  expect session.answer("go") == "Try an order first."
-  expect session.sown_by("again") == "bloom 2 in A, 3 in D; wind 3; bury 2 in E, 1 in G"
+  _ = sown_by(edit session, "bloom 2 a, bloom 3 d, bury 2 e, bury 1 g, wind rest")
+  _ = (session.reply("try 0 0 rest"), answer(edit session, "1 1 1"))
+  expect sown_by(edit session, "again").yours == "bloom 2 in A, 3 in D; wind 3; bury 2 in E, 1 in G"
+  expect answer(edit session, "go") == "Try an order first."
+  expect sown_by(edit session, "again").yours == "bloom 2 in A, 3 in D; wind 3; bury 2 in E, 1 in G"
 }
 
 test "an order that 'go' sowed is weighed by 'try again', and sown once more" {
   var session = Session(Game(49))
-  _ = (session.reply("try 2 2 6 d"), session.sown_by("go"))
-  expect session.answer("try again") == """
+  _ = (session.reply("try 2 2 6 d"), sown_by(edit session, "go"))
+  expect answer(edit session, "try again") == """
     Suppose this is sown. The creeper's move is only a guess.
     You:     bloom 1 in A, 1 in G; wind 4; bury 6 in D
     Creeper: bloom 2 in B, 1 in C, 2 in H; wind 4; bury 4 in E
@@ -59,7 +37,7 @@ test "an order that 'go' sowed is weighed by 'try again', and sown once more" {
       E year 1: 5% that 3# wake as 9#
     Nothing is sown yet. Type 'go' to sow it.
     """
-  expect session.answer("try again against bloom 3 f, wind rest") == """
+  expect answer(edit session, "try again against bloom 3 f, wind rest") == """
     Suppose this is sown. The creeper's move is only a guess.
     You:     bloom 1 in A, 1 in G; wind 4; bury 6 in D
     Creeper: bloom 3 in F; wind 10
@@ -74,29 +52,30 @@ test "an order that 'go' sowed is weighed by 'try again', and sown once more" {
       E year 1: 5% that 3# wake as 9#
     Nothing is sown yet. Type 'go' to sow it.
     """
-  expect session.sown_by("go") == "bloom 1 in A, 1 in G; wind 4; bury 6 in D"
-  expect session.sown_by("again") == "bloom 1 in A, 1 in G; wind 3; bury 6 in D"
+  expect sown_by(edit session, "go").yours == "bloom 1 in A, 1 in G; wind 4; bury 6 in D"
+  expect sown_by(edit session, "again").yours == "bloom 1 in A, 1 in G; wind 3; bury 6 in D"
 }
 
 test "a new order replaces the one to repeat" {
   var session = Session(Game(42, :grasping))
-  expect session.sown_by("wind all") == "wind 10"
-  expect session.sown_by("again") == "wind 13"
-  expect session.sown_by("bloom 4 d, wind rest") == "bloom 4 in D; wind 12"
-  expect session.sown_by("again") == "bloom 4 in D; wind 10"
+  expect sown_by(edit session, "wind all").yours == "wind 10"
+  expect sown_by(edit session, "again").yours == "wind 13"
+  expect sown_by(edit session, "bloom 4 d, wind rest").yours == "bloom 4 in D; wind 12"
+  expect sown_by(edit session, "again").yours == "bloom 4 in D; wind 10"
 }
 
 test "'again' may leave nothing for the wind" {
   var session = Session(Game(3, :patient))
-  expect session.sown_by("bury all d") == "bury 10 in D"
-  expect session.sown_by("again") == "bury 10 in D"
+  expect sown_by(edit session, "bury all d").yours == "bury 10 in D"
+  expect sown_by(edit session, "again").yours == "bury 10 in D"
 }
 
 test "the wind takes up each change in my seed, to the end of the game" {
   var session = Session(Game(2, :patient))
-  _ = session.sown_by("4 2 4")
+  _ = sown_by(edit session, "4 2 4")
   for wind in [4, 5, 5, 6, 4, 4, 4, 4, 3, 2, 7] {
-    expect session.sown_by("again") == "bloom 1 in A, 2 in E, 1 in G; wind {wind}; bury 4 in D"
+    expect sown_by(edit session, "again").yours
+      == "bloom 1 in A, 2 in E, 1 in G; wind {wind}; bury 4 in D"
   }
 
   expect session.is_over()
@@ -105,20 +84,21 @@ test "the wind takes up each change in my seed, to the end of the game" {
 test "the first year has nothing to repeat, even after a 'try'" {
   var session = Session(Game(7, :restless))
   line = each("again", "try again")
-  expect session.answer(line) == "There's no last year to repeat."
-  expect session.answer("go") == "Try an order first."
+  expect answer(edit session, line) == "There's no last year to repeat."
+  expect answer(edit session, "go") == "Try an order first."
   _ = session.reply("try 4 3 3")
   held = "bloom 1 in A, 2 in E, 1 in G; wind 3; bury 3 in E"
-  expect session.answer(line) == "There's no last year to repeat." + reminder(line, held)
-  expect session.sown_by("go") == held
-  expect session.sown_by("Again") == "bloom 1 in A, 2 in E, 1 in G; wind 6; bury 3 in E"
+  expect answer(edit session, line)
+    == "There's no last year to repeat." + if line == "again" { "" } else { reminder(held) }
+  expect sown_by(edit session, "go").yours == held
+  expect sown_by(edit session, "Again").yours == "bloom 1 in A, 2 in E, 1 in G; wind 6; bury 3 in E"
 }
 
 test "'again' is a whole order, and only mine" {
   var session = Session(Game(7, :restless))
-  if each(false, true) { _ = session.sown_by("4 3 3") }
+  if each(false, true) { _ = sown_by(edit session, "4 3 3") }
   line = each("again e", "again 2", "try again e", "try rest 3 3 against again")
-  expect session.answer(line) == "I didn't follow that."
+  expect answer(edit session, line) == "I didn't follow that."
 }
 
 test "'again' has to wait for the year's map" {
@@ -128,7 +108,7 @@ test "'again' has to wait for the year's map" {
     expect session.reply(line)
       == "Nothing is sown yet. Look at this year's map and forecast first.\n"
         + "Press Enter for year {year}.\n"
-    _ = (session.reply(""), session.sown_by("rest 3 3"))
+    _ = (session.reply(""), sown_by(edit session, "rest 3 3"))
   }
 }
 
@@ -137,31 +117,31 @@ test "with too few seeds, 'again' is refused and not trimmed" {
   expect session.reply("bury all d").contains("You have 9 seeds")
   line = each("again", "try again")
   refusal = "Last year's blooms and burials take 10 seeds, but you have only 9."
-  expect session.answer(line) == refusal
-  expect session.answer("bury 10 d, wind rest")
+  expect answer(edit session, line) == refusal
+  expect answer(edit session, "bury 10 d, wind rest")
     == "That uses more seed than you have, so there's no rest."
 
   _ = session.reply("try 3 3 3")
   held = "bloom 3 in D; wind 3; bury 3 in E"
-  expect session.answer(line) == refusal + reminder(line, held)
-  expect session.sown_by("go") == held
+  expect answer(edit session, line) == refusal + if line == "again" { "" } else { reminder(held) }
+  expect sown_by(edit session, "go").yours == held
 }
 
 test "with a street out of reach, 'again' is refused and not moved" {
   var session = Session(Game(24))
-  _ = (session.sown_by("4 3 3"), session.sown_by("bury 2 i, wind rest"))
+  _ = (sown_by(edit session, "4 3 3"), sown_by(edit session, "bury 2 i, wind rest"))
   _ = session.reply("try bloom 1 a, wind rest")
   line = each("again", "try again")
-  expect session.answer(line)
+  expect answer(edit session, line)
     == "Indigo Wharf is too far from your flowers. Try a nearer street, or the wind."
-      + reminder(line, "bloom 1 in A; wind 13")
-  expect session.sown_by("go") == "bloom 1 in A; wind 13"
+      + if line == "again" { "" } else { reminder("bloom 1 in A; wind 13") }
+  expect sown_by(edit session, "go").yours == "bloom 1 in A; wind 13"
 }
 
 // Turns "bloom 1 in A, 2 in E; wind 3" into "wind rest bloom 1 in A bloom 2 in E".
 fn typed_in_full(sown: Str) -> Text {
   var order = "wind rest"
-  for part in sown.split_text("; ") {
+  for part in sown.words().list().join(" ").split_text("; ") {
     (way, some(places)) = part.cut(' ') else panic("each part has its seeds")
     if way == "wind" { continue }
 
@@ -178,8 +158,6 @@ fn as_if_typed(reply: Str) -> Text {
   reply.replace(reply.lines()[0], "That uses more seed than you have, so there's no rest.")
 }
 
-// Every side has at least nine seeds, so any of these is a legal move.
-type Few = Int where 0 <= it <= 4
 data Turn { repeats: Bool, wind: Few, bury: Few }
 
 test "'again' is answered just as last year's 'You:' line is, typed in full" (
@@ -197,13 +175,14 @@ test "'again' is answered just as last year's 'You:' line is, typed in full" (
       expect as_if_typed(reply) == twin.reply(order)
     }
 
-    if sown_in(reply) is none {
+    if not reply.starts_with("\nYou:") {
       order = "rest {turn.wind} {turn.bury}"
       reply = session.reply(order)
       expect reply == twin.reply(order)
     }
 
-    sown = sown_in(reply)
+    expect reply.starts_with("\nYou:")
+    sown = moves_in(reply).yours
   }
 
   expect session.is_over()
@@ -211,7 +190,7 @@ test "'again' is answered just as last year's 'You:' line is, typed in full" (
 
 test "the help explains 'again' and 'try again'" {
   var session = Session(Game(7))
-  expect session.answer("help").contains(each("\n  again  ", "\n  try again  "))
+  expect answer(edit session, "help").contains(each("\n  again  ", "\n  try again  "))
 }
 
 // Little or nothing rides the wind, so that losing a street leaves too few seeds.

@@ -1,6 +1,7 @@
 import random
 import ./creeper { Temperament, choose_plan }
 import ./game { Game }
+import ./helpers { some_forecast }
 import ./plan { Plan, Plans }
 import ./weather { Weather }
 
@@ -17,11 +18,6 @@ fn town_after_three_years() -> Town {
   }
 
   town
-}
-
-fn some_forecast() -> Forecast {
-  var rng = random.new(3)
-  Forecast.first(edit rng)
 }
 
 test "the map shows each street's ash, plants and perches, and the ghauts between" {

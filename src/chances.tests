@@ -1,8 +1,7 @@
 import ./creeper { Temperament, choose_plan }
 import ./game { Game }
+import ./helpers { YearsPlayed }
 import ./model { Hill }
-
-type YearsPlayed = Int where 0 <= it <= 11
 
 test "in any year of a game, the chances are those of drawing every ticket on a plain hill" (
   number: u32,

@@ -1,9 +1,8 @@
-import random
+import ./helpers { some_forecast }
 
 fn plan_for(line: Str) -> Plan {
   :sow(:shares(shares)) = parse(line) else panic("the line is an order")
-  var rng = random.new(1)
-  make_plan(shares, Town(:hourglass), :flowers, Forecast.first(edit rng))
+  make_plan(shares, Town(:hourglass), :flowers, some_forecast())
 }
 
 expect parse("  ") == :map

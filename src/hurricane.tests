@@ -1,5 +1,6 @@
 // Sittings in which a hurricane is certain, and the answers that the game's owner asked for.
 import ./game { Game }
+import ./helpers { moves_in }
 import ./session { Session }
 
 // Year 10 is sure to bring a hurricane, and every ghaut runs through B and H.
@@ -9,12 +10,6 @@ fn eve_of_hurricane(ninth_order: Str = "rest 4 0") -> Session {
   expect session.reply(ninth_order)
     .contains("100% hurricane (24 ft)\n  Water 10% down B-D-H, 30% down B-E-H, 60% down B-F-H\n")
   session
-}
-
-// The "Creeper:" line of a reply, without its label.
-fn creeper_move(reply: Str) -> Str {
-  (_, some(rest)) = reply.cut_text("\nCreeper: ") else panic("the moves are shown")
-  rest.cut_text("\n\n").0.cut_text("\nChance").0
 }
 
 test "blooms with no street named skip the streets that a hurricane is sure to sweep" {
@@ -49,7 +44,7 @@ test "the creeper's blooms skip those streets too, in a guess and in its real mo
   var session = Session(Game(347))
   for _ in 1..=10 { _ = session.reply("2 0 rest") }
   reply = session.reply(each("2 0 rest", "try 2 0 rest", "try 2 0 rest against rest 0 0"))
-  move = creeper_move(reply)
+  move = moves_in(reply).creepers
   expect move.starts_with("bloom") and not move.contains("in B") and not move.contains("in H")
 }
 
@@ -59,7 +54,7 @@ test "I may still name such a street, for myself or in a guess" {
     .contains("\nYou:     bloom 4 in D, 8 in H; wind 4\n")
 
   session = eve_of_hurricane()
-  expect creeper_move(session.reply("try rest 4 0 against bloom all h")) == "bloom 10 in H"
+  expect moves_in(session.reply("try rest 4 0 against bloom all h")).creepers == "bloom 10 in H"
 }
 
 test "'again' still repeats such a street" {

@@ -29,7 +29,7 @@ pub fn Session.new(take game: Game, pauses: Bool = false) -> Session {
 
 pub fn Session.is_over(self) -> Bool { @has_quit or @game.is_over() }
 
-fn Session.prompt(self) -> Text {
+pub fn Session.prompt(self) -> Text {
   if @is_waiting { return "Press Enter for year {@game.year()}.\n" }
 
   seed = @game.town.seed(:flowers)
@@ -271,8 +271,8 @@ pub fn Session.reply(edit self, line: Str) -> Text {
   }
 }
 
-// `Session.reply` in a form that a claim can call.
-fn answer_to(line: Str, take session: Session) -> Text {
+// `Session.reply` in a form that a claim can call, or a test that mustn't change its session.
+pub fn answer_to(line: Str, take session: Session) -> Text {
   var after = session
   after.reply(line)
 }

@@ -1,6 +1,6 @@
 import ./creeper { Temperament }
+import ./helpers { Move, YearsPlayed, answer, game_7_trial, moves_in, reminder, sown_by }
 import ./memories { memory }
-import ./town { Town }
 
 test "every street has memories of its own" {
   all = Street.all.flat_map(street => [0, 1, 2].map(time => copy memory(street, time)))
@@ -47,15 +47,6 @@ test "a street tells its next memory just when the flowers come to cover it" {
     has_turned = before.score().flowers < 9 and session.game.town.score().flowers == 9
     expect reply.contains("the whole hill is yellow") == has_turned
   }
-}
-
-// Every side has at least nine seeds, so any of these is a legal move.
-type Few = Int where 0 <= it <= 4
-data Move { wind: Few, bury: Few, street: Street }
-
-fn Move.line(self, town: Town) -> Text {
-  place = if @bury > 0 and town.reaches(:flowers, @street) { @street.letter } else { "" }
-  "rest {@wind} {@bury} {place}"
 }
 
 test "the screen tells the year that was played, and shows the hill and forecast that count" (
@@ -177,10 +168,10 @@ test "a hoard isn't promised to rain that this year's ash will keep from it" {
 
 test "'odds' gives each hoard's chance of waking" {
   var session = Session(Game(7, :patient))
-  expect session.reply("odds") == "No seed is buried.\n" + session.prompt()
+  expect answer(edit session, "odds") == "No seed is buried."
   _ = session.reply("4 3 3")
-  expect session.reply("odds")
-    == "Chance of waking this year\n  E year 1: 10% that 3* 5# wake as 9* 15#\n" + session.prompt()
+  expect answer(edit session, "odds")
+    == "Chance of waking this year\n  E year 1: 10% that 3* 5# wake as 9* 15#"
 }
 
 test "a year can't be weighed until its map has been shown" {
@@ -191,22 +182,7 @@ test "a year can't be weighed until its map has been shown" {
 
 test "'try' shows both moves and their chances" {
   var session = Session(Game(7, each(Temperament.all)))
-  expect session.reply("try 4 3 3")
-    == """
-      Suppose this is sown. The creeper's move is only a guess.
-      You:     bloom 1 in A, 2 in E, 1 in G; wind 3; bury 3 in E
-      Creeper: bloom 1 in C, 2 in E, 1 in I; wind 3; bury 3 in E
-      Chance of covering each street when the year ends
-      A you 100%, creeper 0%    B you 0%, creeper 0%      C you 0%, creeper 100%
-      D you 100%, creeper 0%    E you 0%, creeper 0%      F you 0%, creeper 100%
-      G you 100%, creeper 0%    H you 0%, creeper 0%      I you 0%, creeper 100%
-      More streets: you 0%, creeper 0%
-      Chance of waking this year
-        E year 1: 13% that 3* 3# wake as 3* 3#
-      Nothing is sown yet. Type 'go' to sow it.
-
-      """
-      + session.prompt()
+  expect answer(edit session, "try 4 3 3") == game_7_trial
 }
 
 test "'try' refuses a bad order in the words that playing it would, whatever the guess" {
@@ -246,12 +222,12 @@ test "a bad guess is refused in words about the creeper" {
     ("rest rest 1", "Only one share can be the rest."),
     ("4 3 3 z", "Name a street by its letter, from A to I."),
   )
-  expect session.reply("try 4 3 3 against {guess}") == "{advice}\n{session.prompt()}"
+  expect answer(edit session, "try 4 3 3 against {guess}") == advice
 }
 
 test "'go' plays the last order that was accepted, and only in its own year" {
   var session = Session(Game(49)), twin = Session(Game(49))
-  expect session.reply("go") == "Try an order first.\n{session.prompt()}"
+  expect answer(edit session, "go") == "Try an order first."
   for line in [
     "try 10 0 0",
     "try 2 2 6 d",
@@ -265,7 +241,7 @@ test "'go' plays the last order that was accepted, and only in its own year" {
 
   ending = each("go", "2 2 6 d")
   expect session.reply(ending) == twin.reply("2 2 6 d")
-  expect session.reply("go") == "Try an order first.\n{session.prompt()}"
+  expect answer(edit session, "go") == "Try an order first."
 }
 
 test "a game that's weighed and played by 'go' goes just as one that's typed" (
@@ -279,9 +255,7 @@ test "a game that's weighed and played by 'go' goes just as one that's typed" (
     shown = session.reply("try {line}")
     told = session.reply("go")
     expect told == twin.reply(line)
-
-    (my_move, _) = told.cut_text("Creeper:")
-    expect shown.contains("{my_move}Creeper:")
+    expect told.starts_with("\nYou:     {moves_in(shown).yours}\nCreeper:")
   }
 }
 
@@ -294,12 +268,10 @@ test "the prompt suggests an order to play or to try" {
 const buries_nothing = """
   That names a street to bury in, but buries nothing. To choose where seed
   blooms, type an order such as 'bloom rest e'.
-
   """
 
 test "a short order that names a street and buries nothing is refused" {
   var session = Session(Game(7))
-  prompt = session.prompt()
   for line in [
     "10 0 0 a",
     "10 0 0 i",
@@ -307,10 +279,10 @@ test "a short order that names a street and buries nothing is refused" {
     "try rest 0 0 a",
     "try 4 3 3 against 10 0 0 c",
   ] {
-    expect session.reply(line) == buries_nothing + prompt
+    expect answer(edit session, line) == buries_nothing
   }
 
-  expect session.reply("go") == "Try an order first.\n{prompt}"
+  expect answer(edit session, "go") == "Try an order first."
   expect session.reply("try bloom 10 a, bury 0 d").contains("\nYou:     bloom 10 in A\n")
   expect session.reply("9 0 1 a")
     .starts_with("\nYou:     bloom 2 in A, 1 in D, 4 in E, 2 in G; bury 1 in A\n")
@@ -326,13 +298,11 @@ test "any other fault in an order is told before its empty burial" {
     ("rest rest 0 a", "Only one share can be the rest."),
     ("10 0 0 z", "Name a street by its letter, from A to I."),
   )
-  expect session.reply("{lead}{order}") == "{advice}\n{session.prompt()}"
-  expect session.reply("try 4 3 3 against {order}")
-    == "{advice.replace("you have", "the creeper has")}\n{session.prompt()}"
+  expect answer(edit session, "{lead}{order}") == advice
+  expect answer(edit session, "try 4 3 3 against {order}")
+    == advice.replace("you have", "the creeper has")
   expect paused.reply("{lead}10 0 0 a").starts_with("Nothing is sown yet. Look at this year's map")
 }
-
-type YearsPlayed = Int where 0 <= it <= 11
 
 test "a street that a short order names gets a hoard, or else the order is refused" (
   number: u32,
@@ -360,7 +330,7 @@ test "a street that a short order names gets a hoard, or else the order is refus
         "{blooms} {move.wind} rest",
       ] {
         expect answer_to("{lead}{amounts} {place}", session)
-          == if buried == 0 { buries_nothing + session.prompt() } else { long }
+          == if buried == 0 { "{buries_nothing}\n{session.prompt()}" } else { long }
       }
     }
   }
@@ -368,29 +338,27 @@ test "a street that a short order names gets a hoard, or else the order is refus
 
 test "a refused 'try' says what 'go' would still sow" {
   var session = Session(Game(7, :patient))
-  prompt = session.prompt()
-  wrong_total = "That adds up to 3, but you have 10 seeds to divide.\n"
-  expect session.reply("try 1 1 1") == wrong_total + prompt
+  wrong_total = "That adds up to 3, but you have 10 seeds to divide."
+  expect answer(edit session, "try 1 1 1") == wrong_total
 
-  held = "You:     bloom 1 in A, 2 in E, 1 in G; wind 3; bury 3 in E\n"
-  expect session.reply("try 4 3 3").contains(held)
+  held = "bloom 1 in A, 2 in E, 1 in G; wind 3; bury 3 in E"
+  expect moves_in(session.reply("try 4 3 3")).yours == held
   for (line, refusal) in [
-    ("try 0 0 10 against 1 1 1", "That adds up to 3, but the creeper has 10 seeds to divide.\n"),
+    ("try 0 0 10 against 1 1 1", "That adds up to 3, but the creeper has 10 seeds to divide."),
     (
       "try bloom rest c",
-      "Cistern Road is too far from your flowers. Try a nearer street, or the wind.\n",
+      "Cistern Road is too far from your flowers. Try a nearer street, or the wind.",
     ),
-    ("try", "I didn't follow that.\n"),
-    ("try again", "There's no last year to repeat.\n"),
+    ("try", "I didn't follow that."),
+    ("try again", "There's no last year to repeat."),
     ("try 10 0 0 a", buries_nothing),
   ] {
-    expect session.reply(line) == "{refusal}'go' would still sow this:\n{held}{prompt}"
+    expect answer(edit session, line) == refusal + reminder(held)
   }
 
-  expect session.reply("1 1 1") == wrong_total + prompt
-  expect session.reply("go").starts_with("\n{held}")
-  expect session.reply("try 1 1 1")
-    == "That adds up to 3, but you have 13 seeds to divide.\n{session.prompt()}"
+  expect answer(edit session, "1 1 1") == wrong_total
+  expect sown_by(edit session, "go").yours == held
+  expect answer(edit session, "try 1 1 1") == "That adds up to 3, but you have 13 seeds to divide."
 }
 
 // A line that's refused in any year, for each way that a line can be.
@@ -424,15 +392,15 @@ test "each refused 'try', and no other refusal, names the order that 'go' then s
   untried = session
   for move in [dropped, kept] { _ = session.reply("try {move.line(session.game.town)}") }
   told = answer_to("go", session)
-  sown = told.trim_start().cut_text("Creeper:").0
-  prompt = session.prompt()
+  expect told.starts_with("\nYou:")
+  held = moves_in(told).yours
+  prompt = "\n{session.prompt()}"
   for order in bad_orders {
     for lead in ["try", " TRY,", "and try"] {
       line = "{lead} {order}"
       refusal = answer_to(line, untried)
       expect not refusal.contains("'go'")
-      expect session.reply(line)
-        == "{refusal.trim_suffix(prompt)}'go' would still sow this:\n{sown}{prompt}"
+      expect session.reply(line) == refusal.trim_suffix(prompt) + reminder(held) + prompt
     }
 
     for line in [order, "trying {order}"] { expect session.reply(line) == answer_to(line, untried) }

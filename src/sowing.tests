@@ -1,15 +1,10 @@
-import random
 import sim
 import ./creeper { Temperament, choose_plan }
 import ./game { Game }
+import ./helpers { YearsPlayed, some_forecast }
 import ./plan { Plans }
 import ./streets { Ghaut, Layout }
 import ./weather { Weather, nearly_all }
-
-fn some_forecast() -> Forecast {
-  var rng = random.new(1)
-  Forecast.first(edit rng)
-}
 
 test "the rules of thumb place every seed, and only within reach" (
   layout: Layout,
@@ -51,8 +46,6 @@ test "billions of blooms are placed at once" {
   add_blooms(edit plan, 6_553_500_001, Town(:straight), :flowers, some_forecast())
   expect plan.total() == 6_553_500_001
 }
-
-type YearsPlayed = Int where 0 <= it <= 11
 
 test "blooms all open, and never where a hurricane is certain" (
   number: u32,

@@ -1,39 +1,18 @@
 // Sittings with "odds", "try" and "go", and the answers that the game's owner asked for.
 import ./game { Game }
+import ./helpers { Moves, answer, game_7_trial, sown_by }
 import ./session { Session }
-
-// The reply to a line, up to the prompt that has to follow it.
-fn Session.answer(edit self, line: Str) -> Text {
-  (answer, some(_)) = @reply(line).cut_text("\nYou have ") else panic("a prompt follows")
-  answer
-}
-
-// The two moves that a line led to.
-fn Session.moves_after(edit self, line: Str) -> Text {
-  @reply(line).trim_start().cut_text("\n\n").0
-}
 
 test "a first year is weighed, and then sown by 'go'" {
   var session = Session(Game(7, :patient))
-  expect session.answer("odds") == "No seed is buried."
-  expect session.answer("try 4 3 3") == """
-    Suppose this is sown. The creeper's move is only a guess.
-    You:     bloom 1 in A, 2 in E, 1 in G; wind 3; bury 3 in E
-    Creeper: bloom 1 in C, 2 in E, 1 in I; wind 3; bury 3 in E
-    Chance of covering each street when the year ends
-    A you 100%, creeper 0%    B you 0%, creeper 0%      C you 0%, creeper 100%
-    D you 100%, creeper 0%    E you 0%, creeper 0%      F you 0%, creeper 100%
-    G you 100%, creeper 0%    H you 0%, creeper 0%      I you 0%, creeper 100%
-    More streets: you 0%, creeper 0%
-    Chance of waking this year
-      E year 1: 13% that 3* 3# wake as 3* 3#
-    Nothing is sown yet. Type 'go' to sow it.
-    """
-  expect session.moves_after("go") == """
-    You:     bloom 1 in A, 2 in E, 1 in G; wind 3; bury 3 in E
-    Creeper: bloom 1 in C, 2 in I; wind 2; bury 5 in E
-    """
-  expect session.answer("odds") == """
+  expect answer(edit session, "odds") == "No seed is buried."
+  expect answer(edit session, "try 4 3 3") == game_7_trial
+  expect sown_by(edit session, "go") == Moves {
+    yours: "bloom 1 in A, 2 in E, 1 in G; wind 3; bury 3 in E",
+    creepers: "bloom 1 in C, 2 in I; wind 2; bury 5 in E",
+  }
+
+  expect answer(edit session, "odds") == """
     Chance of waking this year
       E year 1: 10% that 3* 5# wake as 9* 15#
     """
@@ -41,20 +20,8 @@ test "a first year is weighed, and then sown by 'go'" {
 
 test "an order that's typed after 'try' is played, and leaves nothing for 'go'" {
   var session = Session(Game(7, :grasping))
-  expect session.answer("try 4 3 3") == """
-    Suppose this is sown. The creeper's move is only a guess.
-    You:     bloom 1 in A, 2 in E, 1 in G; wind 3; bury 3 in E
-    Creeper: bloom 1 in C, 2 in E, 1 in I; wind 3; bury 3 in E
-    Chance of covering each street when the year ends
-    A you 100%, creeper 0%    B you 0%, creeper 0%      C you 0%, creeper 100%
-    D you 100%, creeper 0%    E you 0%, creeper 0%      F you 0%, creeper 100%
-    G you 100%, creeper 0%    H you 0%, creeper 0%      I you 0%, creeper 100%
-    More streets: you 0%, creeper 0%
-    Chance of waking this year
-      E year 1: 13% that 3* 3# wake as 3* 3#
-    Nothing is sown yet. Type 'go' to sow it.
-    """
-  expect session.answer("try 0 10 0") == """
+  expect answer(edit session, "try 4 3 3") == game_7_trial
+  expect answer(edit session, "try 0 10 0") == """
     Suppose this is sown. The creeper's move is only a guess.
     You:     wind 10
     Creeper: bloom 1 in C, 2 in E, 1 in I; wind 3; bury 3 in E
@@ -68,31 +35,32 @@ test "an order that's typed after 'try' is played, and leaves nothing for 'go'" 
     Nothing is sown yet. Type 'go' to sow it.
     """
   _ = session.reply("4 3 3")
-  expect session.answer("go") == "Try an order first."
+  expect answer(edit session, "go") == "Try an order first."
 }
 
 test "my own guesses change the chances, and not the creeper's move" {
   var session = Session(Game(17))
   _ = session.reply("rest 2 4")
-  expect session.answer("odds") == """
+  expect answer(edit session, "odds") == """
     Chance of waking this year
       E year 1: 24% that 4* 5# wake as 12* 15#
     """
-  expect session.answer("try bloom 2 a, wind 1, bury rest e against bloom 3 e, wind rest") == """
-    Suppose this is sown. The creeper's move is only a guess.
-    You:     bloom 2 in A; wind 1; bury 10 in E
-    Creeper: bloom 3 in E; wind 9
-    Chance of covering each street when the year ends
-    A you 65%, creeper 0%     B you 7%, creeper 70%     C you 0%, creeper 98%
-    D you 100%, creeper 0%    E you 21%, creeper 79%    F you 5%, creeper 76%
-    G you 0%, creeper 30%     H you 17%, creeper 30%    I you 0%, creeper 97%
-    More streets: you 0%, creeper 96%
-    Chance of waking this year
-      E year 2: 45% that 10* wake as 10*
-      E year 1: 24% that 4* 5# wake as 12* 15#
-    Nothing is sown yet. Type 'go' to sow it.
-    """
-  expect session.answer("try rest 2 4 d against 0 rest 5 f") == """
+  expect answer(edit session, "try bloom 2 a, wind 1, bury rest e against bloom 3 e, wind rest")
+    == """
+      Suppose this is sown. The creeper's move is only a guess.
+      You:     bloom 2 in A; wind 1; bury 10 in E
+      Creeper: bloom 3 in E; wind 9
+      Chance of covering each street when the year ends
+      A you 65%, creeper 0%     B you 7%, creeper 70%     C you 0%, creeper 98%
+      D you 100%, creeper 0%    E you 21%, creeper 79%    F you 5%, creeper 76%
+      G you 0%, creeper 30%     H you 17%, creeper 30%    I you 0%, creeper 97%
+      More streets: you 0%, creeper 96%
+      Chance of waking this year
+        E year 2: 45% that 10* wake as 10*
+        E year 1: 24% that 4* 5# wake as 12* 15#
+      Nothing is sown yet. Type 'go' to sow it.
+      """
+  expect answer(edit session, "try rest 2 4 d against 0 rest 5 f") == """
     Suppose this is sown. The creeper's move is only a guess.
     You:     bloom 2 in B, 1 in D, 1 in E, 1 in G, 2 in H; wind 2; bury 4 in D
     Creeper: wind 7; bury 5 in F
@@ -107,11 +75,12 @@ test "my own guesses change the chances, and not the creeper's move" {
       F year 2: 2% that 5# wake as 5#
     Nothing is sown yet. Type 'go' to sow it.
     """
-  expect session.moves_after("go") == """
-    You:     bloom 2 in B, 1 in D, 1 in E, 1 in G, 2 in H; wind 2; bury 4 in D
-    Creeper: bloom 2 in C, 1 in F; wind 3; bury 6 in E
-    """
-  expect session.answer("odds") == """
+  expect sown_by(edit session, "go") == Moves {
+    yours: "bloom 2 in B, 1 in D, 1 in E, 1 in G, 2 in H; wind 2; bury 4 in D",
+    creepers: "bloom 2 in C, 1 in F; wind 3; bury 6 in E",
+  }
+
+  expect answer(edit session, "odds") == """
     Chance of waking this year
       D year 2: 0% that 4* wake as 12*
       E year 2: 20% that 6# wake as 18#
@@ -121,27 +90,27 @@ test "my own guesses change the chances, and not the creeper's move" {
 
 test "nothing that's refused leaves an order for 'go'" {
   var session = Session(Game(7, :restless))
-  expect session.answer("go") == "Try an order first."
-  expect session.answer("try") == "I didn't follow that."
-  expect session.answer("try map") == "I didn't follow that."
-  expect session.answer("try 1 1 1") == "That adds up to 3, but you have 10 seeds to divide."
-  expect session.answer("try bloom rest c")
+  expect answer(edit session, "go") == "Try an order first."
+  expect answer(edit session, "try") == "I didn't follow that."
+  expect answer(edit session, "try map") == "I didn't follow that."
+  expect answer(edit session, "try 1 1 1") == "That adds up to 3, but you have 10 seeds to divide."
+  expect answer(edit session, "try bloom rest c")
     == "Cistern Road is too far from your flowers. Try a nearer street, or the wind."
-  expect session.answer("try 4 3 3 against") == "I didn't follow that."
-  expect session.answer("try 4 3 3 against 9 0 0")
+  expect answer(edit session, "try 4 3 3 against") == "I didn't follow that."
+  expect answer(edit session, "try 4 3 3 against 9 0 0")
     == "That adds up to 9, but the creeper has 10 seeds to divide."
-  expect session.answer("try 4 3 3 against bloom rest a")
+  expect answer(edit session, "try 4 3 3 against bloom rest a")
     == "Almond Rise is too far from the creeper."
-  expect session.answer("try 4 3 3 against 11 0 rest")
+  expect answer(edit session, "try 4 3 3 against 11 0 rest")
     == "That uses more seed than the creeper has, so there's no rest."
-  expect session.answer("try 1 1 1 against 9 0 0")
+  expect answer(edit session, "try 1 1 1 against 9 0 0")
     == "That adds up to 3, but you have 10 seeds to divide."
-  expect session.answer("go") == "Try an order first."
+  expect answer(edit session, "go") == "Try an order first."
 }
 
 test "neither a bad guess nor a look around makes 'go' forget" {
   var session = Session(Game(49))
-  expect session.answer("try 10 0 0") == """
+  expect answer(edit session, "try 10 0 0") == """
     Suppose this is sown. The creeper's move is only a guess.
     You:     bloom 2 in A, 1 in D, 4 in E, 3 in G
     Creeper: bloom 1 in C, 2 in E, 1 in I; wind 3; bury 3 in E
@@ -154,7 +123,7 @@ test "neither a bad guess nor a look around makes 'go' forget" {
       E year 1: 16% that 3# wake as 3#
     Nothing is sown yet. Type 'go' to sow it.
     """
-  expect session.answer("try 2 2 6 d") == """
+  expect answer(edit session, "try 2 2 6 d") == """
     Suppose this is sown. The creeper's move is only a guess.
     You:     bloom 1 in A, 1 in G; wind 2; bury 6 in D
     Creeper: bloom 1 in C, 2 in E, 1 in I; wind 3; bury 3 in E
@@ -168,25 +137,26 @@ test "neither a bad guess nor a look around makes 'go' forget" {
       E year 1: 16% that 3# wake as 3#
     Nothing is sown yet. Type 'go' to sow it.
     """
-  expect session.answer("try 5 5 0 against 5 5 5") == """
+  expect answer(edit session, "try 5 5 0 against 5 5 5") == """
     That adds up to 15, but the creeper has 10 seeds to divide.
     'go' would still sow this:
     You:     bloom 1 in A, 1 in G; wind 2; bury 6 in D
     """
   _ = session.reply("d")
   _ = session.reply("map")
-  expect session.moves_after("go") == """
-    You:     bloom 1 in A, 1 in G; wind 2; bury 6 in D
-    Creeper: bloom 1 in C, 2 in E, 1 in I; wind 3; bury 3 in E
-    """
-  expect session.answer("go") == "Try an order first."
+  expect sown_by(edit session, "go") == Moves {
+    yours: "bloom 1 in A, 1 in G; wind 2; bury 6 in D",
+    creepers: "bloom 1 in C, 2 in E, 1 in I; wind 3; bury 3 in E",
+  }
+
+  expect answer(edit session, "go") == "Try an order first."
 }
 
 test "a slight chance isn't rounded away" {
   var session = Session(Game(42))
   _ = session.reply("rest 2 4")
   _ = session.reply("rest 2 4")
-  expect session.answer("try rest 2 4") == """
+  expect answer(edit session, "try rest 2 4") == """
     Suppose this is sown. The creeper's move is only a guess.
     You:     bloom 4 in A, 2 in H; wind 2; bury 4 in F
     Creeper: bloom 3 in E, 2 in H, 1 in I; wind 4; bury 4 in F
@@ -209,7 +179,7 @@ test "the last year is weighed with all of its hoards" {
     _ = session.reply(if year <= 4 { "rest 2 5" } else { "rest 3 0" })
   }
 
-  expect session.answer("odds") == """
+  expect answer(edit session, "odds") == """
     Chance of waking this year
       D year 6: 30% that 3# wake as 39#
       D year 5: 27% that 3# wake as 45#
@@ -220,7 +190,7 @@ test "the last year is weighed with all of its hoards" {
       E year 7: 6% that 3# wake as 33#
       F year 1: 15% that 5# wake as 115#
     """
-  expect session.answer("try rest 4 0") == """
+  expect answer(edit session, "try rest 4 0") == """
     Suppose this is sown. The creeper's move is only a guess.
     You:     bloom 1 in B, 1 in C, 7 in D, 1 in F, 1 in G, 1 in H, 1 in I; wind 4
     Creeper: bloom 6 in C, 1 in D; wind 3
@@ -240,7 +210,7 @@ test "the last year is weighed with all of its hoards" {
       F year 1: 15% that 5# wake as 115#
     Nothing is sown yet. Type 'go' to sow it.
     """
-  expect session.answer("try 0 rest 2") == """
+  expect answer(edit session, "try 0 rest 2") == """
     Suppose this is sown. The creeper's move is only a guess.
     You:     wind 15; bury 2 in F
     Creeper: bloom 6 in C, 1 in D; wind 3
@@ -261,8 +231,6 @@ test "the last year is weighed with all of its hoards" {
       F year 1: 15% that 5# wake as 115#
     Nothing is sown yet. Type 'go' to sow it.
     """
-  expect session.moves_after("go") == """
-    You:     wind 15; bury 2 in F
-    Creeper: bloom 6 in C, 1 in D; wind 3
-    """
+  expect sown_by(edit session, "go")
+    == Moves { yours: "wind 15; bury 2 in F", creepers: "bloom 6 in C, 1 in D; wind 3" }
 }
