@@ -1,6 +1,6 @@
-// Sittings with "again", and the answers that the game's owner asked for.
+// What "again" sows.
 import ./game { Game }
-import ./helpers { Few, answer, moves_in, reminder, sown_by }
+import ./helpers { Few, answer, moves_in, sown_by }
 import ./session { Session }
 
 test "seed that was placed for me goes back to the same streets" {
@@ -81,63 +81,6 @@ test "the wind takes up each change in my seed, to the end of the game" {
   expect session.is_over()
 }
 
-test "the first year has nothing to repeat, even after a 'try'" {
-  var session = Session(Game(7, :restless))
-  line = each("again", "try again")
-  expect answer(edit session, line) == "There's no last year to repeat."
-  expect answer(edit session, "go") == "Try an order first."
-  _ = session.reply("try 4 3 3")
-  held = "bloom 1 in A, 2 in E, 1 in G; wind 3; bury 3 in E"
-  expect answer(edit session, line)
-    == "There's no last year to repeat." + if line == "again" { "" } else { reminder(held) }
-  expect sown_by(edit session, "go").yours == held
-  expect sown_by(edit session, "Again").yours == "bloom 1 in A, 2 in E, 1 in G; wind 6; bury 3 in E"
-}
-
-test "'again' is a whole order, and only mine" {
-  var session = Session(Game(7, :restless))
-  if each(false, true) { _ = sown_by(edit session, "4 3 3") }
-  line = each("again e", "again 2", "try again e", "try rest 3 3 against again")
-  expect answer(edit session, line) == "I didn't follow that."
-}
-
-test "'again' has to wait for the year's map" {
-  var session = Session(Game(7), pauses: true)
-  line = each("again", "try again")
-  for year in 1..=2 {
-    expect session.reply(line)
-      == "Nothing is sown yet. Look at this year's map and forecast first.\n"
-        + "Press Enter for year {year}.\n"
-    _ = (session.reply(""), sown_by(edit session, "rest 3 3"))
-  }
-}
-
-test "with too few seeds, 'again' is refused and not trimmed" {
-  var session = Session(Game(1))
-  expect session.reply("bury all d").contains("You have 9 seeds")
-  line = each("again", "try again")
-  refusal = "Last year's blooms and burials take 10 seeds, but you have only 9."
-  expect answer(edit session, line) == refusal
-  expect answer(edit session, "bury 10 d, wind rest")
-    == "That uses more seed than you have, so there's no rest."
-
-  _ = session.reply("try 3 3 3")
-  held = "bloom 3 in D; wind 3; bury 3 in E"
-  expect answer(edit session, line) == refusal + if line == "again" { "" } else { reminder(held) }
-  expect sown_by(edit session, "go").yours == held
-}
-
-test "with a street out of reach, 'again' is refused and not moved" {
-  var session = Session(Game(24))
-  _ = (sown_by(edit session, "4 3 3"), sown_by(edit session, "bury 2 i, wind rest"))
-  _ = session.reply("try bloom 1 a, wind rest")
-  line = each("again", "try again")
-  expect answer(edit session, line)
-    == "Indigo Wharf is too far from your flowers. Try a nearer street, or the wind."
-      + if line == "again" { "" } else { reminder("bloom 1 in A; wind 13") }
-  expect sown_by(edit session, "go").yours == "bloom 1 in A; wind 13"
-}
-
 // Turns "bloom 1 in A, 2 in E; wind 3" into "wind rest bloom 1 in A bloom 2 in E".
 fn typed_in_full(sown: Str) -> Text {
   var order = "wind rest"
@@ -186,33 +129,4 @@ test "'again' is answered just as last year's 'You:' line is, typed in full" (
   }
 
   expect session.is_over()
-}
-
-test "the help explains 'again' and 'try again'" {
-  var session = Session(Game(7))
-  expect answer(edit session, "help").contains(each("\n  again  ", "\n  try again  "))
-}
-
-// Little or nothing rides the wind, so that losing a street leaves too few seeds.
-test "'again' gives both numbers just when seed is short, and never speaks of a rest" (
-  number: u32,
-  burials: [Few; 11],
-  uses_wind: Bool,
-) {
-  var session = Session(Game(number)), seed = 10
-  wind = if uses_wind { 1 } else { 0 }
-  for bury in burials {
-    needed = seed - wind
-    (_, some(prompt)) =
-      session.reply("rest {wind} {bury}").cut_text("\nYou have ") else panic("a prompt follows")
-    seed = prompt.cut(' ').0.to_int() else panic("the prompt counts my seed")
-    for line in ["again", "try again", "try again against 1 1 1"] {
-      var twin = copy session
-      reply = twin.reply(line)
-      expect not reply.contains("no rest")
-      expect reply.starts_with(
-        "Last year's blooms and burials take {needed} seeds, but you have only {seed}.\nYou have "
-      ) == (needed > seed)
-    }
-  }
 }

@@ -50,9 +50,6 @@ pub fn sown_by(edit session: Session, line: Str) -> Moves {
   moves_in(reply)
 }
 
-// What follows the refusal of a "try", while "go" holds an order.
-pub fn reminder(held: Str) -> Text { "\n'go' would still sow this:\nYou:     {held}" }
-
 // The answer to "try 4 3 3" as game 7 opens, whatever its creeper.
 pub const game_7_trial = """
   Suppose this is sown. The creeper's move is only a guess.

@@ -13,7 +13,7 @@ import ./streets { Street }
 import ./town { Refusal }
 
 pub type Session {
-  game: Game,
+  pub readonly game: Game,
   pauses: Bool,  // wait for Enter before each new map, so that memories don't scroll away unread
   is_waiting: Bool,  // for that Enter, so this year's map and forecast haven't been shown yet
   tried: Plan? = none,  // the last that "try" showed this year

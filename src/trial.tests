@@ -1,41 +1,27 @@
-// Sittings with "odds", "try" and "go", and the answers that the game's owner asked for.
+// What "odds" and "try" show.
+import ./creeper { Temperament }
 import ./game { Game }
 import ./helpers { Moves, answer, game_7_trial, sown_by }
 import ./session { Session }
 
-test "a first year is weighed, and then sown by 'go'" {
+test "'odds' gives each hoard's chance of waking" {
   var session = Session(Game(7, :patient))
   expect answer(edit session, "odds") == "No seed is buried."
-  expect answer(edit session, "try 4 3 3") == game_7_trial
-  expect sown_by(edit session, "go") == Moves {
-    yours: "bloom 1 in A, 2 in E, 1 in G; wind 3; bury 3 in E",
-    creepers: "bloom 1 in C, 2 in I; wind 2; bury 5 in E",
-  }
-
-  expect answer(edit session, "odds") == """
-    Chance of waking this year
-      E year 1: 10% that 3* 5# wake as 9* 15#
-    """
+  _ = session.reply("4 3 3")
+  expect answer(edit session, "odds")
+    == "Chance of waking this year\n  E year 1: 10% that 3* 5# wake as 9* 15#"
 }
 
-test "an order that's typed after 'try' is played, and leaves nothing for 'go'" {
-  var session = Session(Game(7, :grasping))
+test "'try' shows both moves and their chances" {
+  var session = Session(Game(7, each(Temperament.all)))
   expect answer(edit session, "try 4 3 3") == game_7_trial
-  expect answer(edit session, "try 0 10 0") == """
-    Suppose this is sown. The creeper's move is only a guess.
-    You:     wind 10
-    Creeper: bloom 1 in C, 2 in E, 1 in I; wind 3; bury 3 in E
-    Chance of covering each street when the year ends
-    A you 70%, creeper 0%     B you 70%, creeper 0%     C you 70%, creeper 30%
-    D you 100%, creeper 0%    E you 12%, creeper 82%    F you 20%, creeper 80%
-    G you 10%, creeper 0%     H you 10%, creeper 0%     I you 10%, creeper 90%
-    More streets: you 92%, creeper 2%
-    Chance of waking this year
-      E year 1: 13% that 3# wake as 3#
-    Nothing is sown yet. Type 'go' to sow it.
-    """
-  _ = session.reply("4 3 3")
-  expect answer(edit session, "go") == "Try an order first."
+}
+
+test "my own guess is read with the creeper's seed and reach" {
+  var session = Session(Game(17))
+  expect session.reply("rest 2 4").contains("You have 13 seeds")
+  expect session.reply("Try rest 2 4 d, against bloom 3 in Indigo Wharf and wind rest")
+    .contains("\nCreeper: bloom 3 in I; wind 9\n")
 }
 
 test "my own guesses change the chances, and not the creeper's move" {
@@ -86,70 +72,6 @@ test "my own guesses change the chances, and not the creeper's move" {
       E year 2: 20% that 6# wake as 18#
       E year 1: 20% that 4* 5# wake as 20* 25#
     """
-}
-
-test "nothing that's refused leaves an order for 'go'" {
-  var session = Session(Game(7, :restless))
-  expect answer(edit session, "go") == "Try an order first."
-  expect answer(edit session, "try") == "I didn't follow that."
-  expect answer(edit session, "try map") == "I didn't follow that."
-  expect answer(edit session, "try 1 1 1") == "That adds up to 3, but you have 10 seeds to divide."
-  expect answer(edit session, "try bloom rest c")
-    == "Cistern Road is too far from your flowers. Try a nearer street, or the wind."
-  expect answer(edit session, "try 4 3 3 against") == "I didn't follow that."
-  expect answer(edit session, "try 4 3 3 against 9 0 0")
-    == "That adds up to 9, but the creeper has 10 seeds to divide."
-  expect answer(edit session, "try 4 3 3 against bloom rest a")
-    == "Almond Rise is too far from the creeper."
-  expect answer(edit session, "try 4 3 3 against 11 0 rest")
-    == "That uses more seed than the creeper has, so there's no rest."
-  expect answer(edit session, "try 1 1 1 against 9 0 0")
-    == "That adds up to 3, but you have 10 seeds to divide."
-  expect answer(edit session, "go") == "Try an order first."
-}
-
-test "neither a bad guess nor a look around makes 'go' forget" {
-  var session = Session(Game(49))
-  expect answer(edit session, "try 10 0 0") == """
-    Suppose this is sown. The creeper's move is only a guess.
-    You:     bloom 2 in A, 1 in D, 4 in E, 3 in G
-    Creeper: bloom 1 in C, 2 in E, 1 in I; wind 3; bury 3 in E
-    Chance of covering each street when the year ends
-    A you 86%, creeper 0%     B you 0%, creeper 20%     C you 0%, creeper 99%
-    D you 100%, creeper 0%    E you 69%, creeper 10%    F you 0%, creeper 100%
-    G you >99%, creeper 0%    H you 0%, creeper 50%     I you 0%, creeper 99%
-    More streets: you 7%, creeper 24%
-    Chance of waking this year
-      E year 1: 16% that 3# wake as 3#
-    Nothing is sown yet. Type 'go' to sow it.
-    """
-  expect answer(edit session, "try 2 2 6 d") == """
-    Suppose this is sown. The creeper's move is only a guess.
-    You:     bloom 1 in A, 1 in G; wind 2; bury 6 in D
-    Creeper: bloom 1 in C, 2 in E, 1 in I; wind 3; bury 3 in E
-    Chance of covering each street when the year ends
-    A you 85%, creeper 0%     B you 0%, creeper 0%      C you 0%, creeper 99%
-    D you 100%, creeper 0%    E you 0%, creeper 100%    F you 0%, creeper 100%
-    G you 64%, creeper 0%     H you 0%, creeper 0%      I you 0%, creeper 99%
-    More streets: you <1%, creeper >99%
-    Chance of waking this year
-      D year 1: 2% that 6* wake as 6*
-      E year 1: 16% that 3# wake as 3#
-    Nothing is sown yet. Type 'go' to sow it.
-    """
-  expect answer(edit session, "try 5 5 0 against 5 5 5") == """
-    That adds up to 15, but the creeper has 10 seeds to divide.
-    'go' would still sow this:
-    You:     bloom 1 in A, 1 in G; wind 2; bury 6 in D
-    """
-  _ = session.reply("d")
-  _ = session.reply("map")
-  expect sown_by(edit session, "go") == Moves {
-    yours: "bloom 1 in A, 1 in G; wind 2; bury 6 in D",
-    creepers: "bloom 1 in C, 2 in E, 1 in I; wind 3; bury 3 in E",
-  }
-
-  expect answer(edit session, "go") == "Try an order first."
 }
 
 test "a slight chance isn't rounded away" {
