@@ -2,26 +2,39 @@
 # Plays whole games through the built program, and gives it lines that no player would type.
 set -eu
 
+# Plays a game with these options, and keeps what it prints in "out", which has to fit a terminal.
+play() {
+  timeout 20 "$PROGRAM" "$@" > out
+  if grep -q '.\{80\}' out; then
+    echo "a line is too wide, with $*"
+    exit 1
+  fi
+}
+
+# Prints 200,000 shares of so many seeds each, without ending the line.
+huge_order() { yes "bury $1 bloom $1" | head -n 100000 | tr '\n' ' '; }
+
+# Prints ten million bytes, and ends the line.
+huge_word() {
+  head -c 10000000 /dev/zero | tr '\0' x
+  echo
+}
+
 # "rest 0 0" and "wind all" are legal in any position, so each game has to reach its end.
 for number in $(seq 1 100) 0 4294967295; do
   for move in 'rest 0 0' 'wind all' 'rest 2 4' '0 0 rest'; do
-    yes "$move" | head -n 12 | "$PROGRAM" --game "$number" > out
+    yes "$move" | head -n 12 | play --game "$number"
     grep -q '^Twelve years have passed' out
-    if grep -q '.\{80\}' out; then
-      echo "game $number has a line that's too wide"
-      exit 1
-    fi
   done
 done
 
-# A line of ten million bytes, and an order with 200,000 shares, are refused and the game goes on.
+# A huge word and a huge order are refused, and the game goes on.
 {
-  head -c 10000000 /dev/zero | tr '\0' x
-  echo
-  yes 'bury 65535 bloom 65535' | head -n 100000 | tr '\n' ' '
+  huge_word
+  huge_order 65535
   echo
   echo '4 3 3'
-} | timeout 20 "$PROGRAM" --game 7 > out
+} | play --game 7
 grep -q "I didn't follow that" out
 grep -q 'That adds up to 13107000000' out
 grep -q 'Year 2 of 12' out
@@ -32,50 +45,45 @@ for number in $(seq 1 25); do
     yes "odds
 try wind all against 0 0 rest
 try $move
-go" | head -n 48 | "$PROGRAM" --game "$number" > out
+go" | head -n 48 | play --game "$number"
     grep -q '^Twelve years have passed' out
     test "$(grep -c '^Suppose this is sown' out)" -eq 24
-    if grep -q '.\{80\}' out; then
-      echo "weighing game $number has a line that's too wide"
-      exit 1
-    fi
   done
 done
 
-# An order and a guess with 200,000 shares each are read, and the guess is refused.
+# A huge order and a huge guess are both read, and the guess is refused.
 {
   printf 'try wind all '
-  yes 'bury 0 bloom 0' | head -n 100000 | tr '\n' ' '
+  huge_order 0
   printf 'against '
-  yes 'bury 65535 bloom 65535' | head -n 100000 | tr '\n' ' '
+  huge_order 65535
   echo
-} | timeout 20 "$PROGRAM" --game 7 > out
+} | play --game 7
 grep -q 'That adds up to 13107000000, but the creeper has 10' out
 
-# An order of 200,000 shares is repeated to the end of the game, by 'again' and by 'go'.
+# A huge order is repeated to the end of the game, by 'again' and by 'go'.
 {
   printf 'bloom 1 a bloom 2 e bloom 1 g bury 4 d wind rest '
-  yes 'bury 0 bloom 0' | head -n 100000 | tr '\n' ' '
+  huge_order 0
   echo
   yes 'again
 try again
 go' | head -n 16
-} | timeout 20 "$PROGRAM" --game 2 --creeper patient > out
+} | play --game 2 --creeper patient
 grep -q '^Twelve years have passed' out
 test "$(grep -c '^You:     bloom 1 in A, 2 in E, 1 in G; wind [0-9]*; bury 4 in D$' out)" -eq 17
 
-# A 'try' of ten million bytes, and one of 200,000 shares that buries nothing in its guess, are both
-# refused. Each names the order that 'go' then sows.
+# A 'try' of a huge word, and one of a huge order that buries nothing in its guess, are both refused.
+# Each names the order that 'go' then sows.
 {
   echo 'try 4 3 3'
   printf 'try '
-  head -c 10000000 /dev/zero | tr '\0' x
-  echo
+  huge_word
   printf 'try wind all '
-  yes 'bury 0 bloom 0' | head -n 100000 | tr '\n' ' '
+  huge_order 0
   echo 'against 10 0 0 c'
   echo go
-} | timeout 20 "$PROGRAM" --game 7 > out
+} | play --game 7
 grep -q "I didn't follow that" out
 grep -q '^That names a street to bury in, but buries nothing' out
 test "$(grep -c "^'go' would still sow this:$" out)" -eq 2
