@@ -25,6 +25,61 @@ test "a game ends after its twelfth move, and not before" with scenarios {
   })
 }
 
+test "a game can be drawn, and nothing is read after its end" with scenarios {
+  with_game(() => {
+    expect transcript(whole_game() + "map\n", "--game 41").ends_with("""
+      == The end ==  Streets: flowers 4, creeper 4
+      A Almond Rise, 18 ft      B Bell Lane, 2 ft         C Cistern Road, 3 ft
+      *.....###### creeper 10-1 **.........# yours 4-1    *****....### tied 5-5
+      roofs ####                balconies **              balconies ##
+            '~~~~~~~~~~~~~~~~~~~~~~~~~v~~~~~~~~~~~~~~~~~~~~~~~~~'
+      D Drummers Yard, 14 ft    E Exchange Square, 0 ft   F Fiddlers Row, 14 ft
+      ******...... yours 10-0   ********#### yours 8-4    ***######### creeper 13-3
+      roofs ****                                          roofs ####
+            v~~~~~~~~~~~~~~~~~~~~~~~~~v~~~~~~~~~~~~~~~~~~~~~~~~~v
+      G Guava Alley, 19 ft      H Harbour Steps, 4 ft     I Indigo Wharf, 2 ft
+      ...........# creeper 5-0  ***......... yours 3-0    ...........# creeper 3-0
+      roofs ####                                          balconies ##
+
+      Twelve years have passed. It's a draw, with 4 streets each. Yellow and green
+      will share the hill.
+
+      """)
+  })
+}
+
+test "a game can be won" with scenarios {
+  with_game(() => {
+    orders = "rest 2 5\n".repeat(4) + "rest 3 0\n".repeat(8)
+    expect transcript(orders, "--game 61").ends_with("""
+      == The end ==  Streets: flowers 8, creeper 1
+      A Almond Rise, 19 ft      B Bell Lane, 0 ft         C Cistern Road, 19 ft
+      **********.# yours 14-1   **...####### creeper 7-4  ******###### yours 10-6
+      roofs ****                balconies **              roofs ****
+            v~~~~~~~~~~~~~~~~~~~~~~~~~v~~~~~~~~~~~~~~~~~~~~~~~~~v
+      D Drummers Yard, 2 ft     E Exchange Square, 0 ft   F Fiddlers Row, 17 ft
+      ********.### yours 12-3   ****......## yours 8-2    *********### yours 13-3
+      roofs ****                roofs ****                roofs ****
+            '~~~~~~~~~~~~~~~~~~~~~~~~~v~~~~~~~~~~~~~~~~~~~~~~~~~'
+      G Guava Alley, 20 ft      H Harbour Steps, 0 ft     I Indigo Wharf, 20 ft
+      ************ yours 16-0   *****....... yours 7-0    ************ yours 16-0
+      roofs ****                balconies **              roofs ****
+
+      Twelve years have passed. The flowers win, 8 streets to 1. From a passing
+      boat, people who once lived here can pick out the yellow, and name the
+      streets.
+
+      """)
+  })
+}
+
+test "'exit' leaves the game at once" with scenarios {
+  with_game(() => {
+    expect transcript("exit\n4 3 3\n").ends_with("'help')\nYou leave the hill to the weather.\n")
+    expect transcript("exit\n4 3 3\n") == transcript("")
+  })
+}
+
 test "a game without a number can be played again by the one that it prints" with scenarios {
   with_game(() => {
     first = transcript(whole_game(), "")
@@ -84,6 +139,9 @@ test "each line is answered before the next is read" with scenarios {
 test "a wrong option is refused" with scenarios {
   with_game(() => {
     expect run_command(each("--game -1", "--game 4294967296", "--creeper shy")).exit_code == 2
+
+    run = run_command("--creeper shy")
+    expect run.stdout == "" and run.stderr.contains("grasping")
   })
 }
 

@@ -36,6 +36,17 @@ test "'again' has to wait for the year's map" {
   }
 }
 
+test "during the wait, only an order that can't be read is told of its own fault" {
+  var session = Session(Game(7), pauses: true)
+  (line, refusal) = each(
+    ("dance", "I didn't follow that."),
+    ("try wind 65536", "That's far more seed than you have."),
+    ("rest rest 1", "Nothing is sown yet. Look at this year's map and forecast first."),
+    ("try 4 3 3 against dance", "Nothing is sown yet. Look at this year's map and forecast first."),
+  )
+  expect session.reply(line) == "{refusal}\nPress Enter for year 1.\n"
+}
+
 // A line of each kind that a player can type.
 table Typed | line: Str {
   enter     | ""

@@ -12,6 +12,28 @@ const buries_nothing = """
   blooms, type an order such as 'bloom rest e'.
   """
 
+test "each fault in an order has its own words" {
+  var session = Session(Game(7))
+  three_amounts = "Give three numbers: how many bloom, ride the wind and are buried."
+  bad_amount = "Say how many seeds, as a whole number or as 'rest'."
+  unknown_street = "Name a street by its letter, from A to I."
+  for (line, advice) in [
+    ("5 5", three_amounts),
+    ("1 2 3 4", three_amounts),
+    ("bloom 1.5", bad_amount),
+    ("bury", bad_amount),
+    ("wind 3 a", "The wind goes where it likes, so it takes no street."),
+    ("wind 65536", "That's far more seed than you have."),
+    ("wind 65535", "That adds up to 65535, but you have 10 seeds to divide."),
+    ("rest rest 1", "Only one share can be the rest."),
+    ("4 3 3 z", unknown_street),
+    ("look z", unknown_street),
+    ("bloom 1 c", "Cistern Road is too far from your flowers. Try a nearer street, or the wind."),
+  ] {
+    expect answer(edit session, line) == advice
+  }
+}
+
 test "'try' refuses a bad order in the words that playing it would, whatever the guess" {
   var session = Session(Game(7), pauses: each(false, true))
   order = each(
@@ -204,6 +226,24 @@ test "a refused 'try' says what 'go' would still sow" {
   expect answer(edit session, "1 1 1") == wrong_total
   expect sown_by(edit session, "go").yours == held
   expect answer(edit session, "try 1 1 1") == "That adds up to 3, but you have 13 seeds to divide."
+}
+
+test "my order's fault is told before my guess's, and either way 'go' keeps its order" {
+  var session = Session(Game(7, :restless))
+  _ = session.reply("try wind all")
+  for (line, refusal) in [
+    ("try 4 3 3 against wind 65536", "That's far more seed than the creeper has."),
+    ("try 4 3 3 against rest rest 1", "Only one share can be the rest."),
+    ("try 4 3 3 against wind 3 a", "The wind goes where it likes, so it takes no street."),
+    ("try 10 0 0 a against 1 1 1", buries_nothing),
+    ("try 1 1 1 against dance", "That adds up to 3, but you have 10 seeds to divide."),
+    ("and TRY, 5 5", "Give three numbers: how many bloom, ride the wind and are buried."),
+  ] {
+    expect answer(edit session, line) == refusal + reminder("wind 10")
+  }
+
+  expect answer(edit session, "trying 4 3 3") == "I didn't follow that."
+  expect sown_by(edit session, "go").yours == "wind 10"
 }
 
 // A line that's refused in any year, for each way that a line can be.

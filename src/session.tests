@@ -1,5 +1,5 @@
 // What the screen shows as a game goes on.
-import ./helpers { Move }
+import ./helpers { Move, Moves, answer, moves_in, sown_by }
 
 test "the screen tells the year that was played, and shows the hill and forecast that count" (
   number: u32,
@@ -65,4 +65,44 @@ test "a hoard isn't promised to rain that this year's ash will keep from it" {
 
   // Two feet weren't enough, so the player has to have been told of more than one.
   expect screen.contains("this year's ash") and details.contains("this year's ash")
+}
+
+test "a street's layers and the map can each be asked for in several ways" {
+  var session = Session(Game(17))
+  _ = session.reply("rest 2 4")
+  told = session.reply("Bloom 2 in Almond Rise, bury 3 at the Exchange and wind rest")
+  expect told.starts_with("\nYou:     bloom 2 in A; wind 8; bury 3 in E\n")
+  expect answer(edit session, "layers e") == """
+    E Exchange Square  *........... yours 1-0
+    It lies under 2 ft of ash. Its balconies are at 6 ft, and its roofs at 13 ft.
+    If it rains this year, the chance that the water runs here is 100%.
+    Layer   Thick  Depth  Seed   Plants if woken now
+    year 2   1 ft   1 ft  3* 6#  9* 18#
+    year 1   1 ft   2 ft  4* 5#  20* 25#
+    To open a layer, rain must cut its depth, plus this year's ash.
+    """
+  expect answer(edit session, "look at Bell Lane")
+    .starts_with("B Bell Lane  *..........# tied 1-1\n")
+  expect answer(edit session, "drummers").starts_with("D Drummers Yard  *........... yours 3-0")
+
+  streets = Street.all.map(street => answer(edit session, street.letter))
+  expect answer(edit session, "layers") == streets.join("\n\n") + "\n"
+
+  map = session.reply(each("forecast", "look", ""))
+  expect map.starts_with("== Year 3 of 12 ==") and told.ends_with(map)
+}
+
+test "with no street to sow, seed that names none rides the wind" {
+  var session = Session(Game(6))
+  for _ in 1..=3 { _ = session.reply("0 0 rest") }
+  expect session.prompt() == "You have 9 seeds, and no street to sow. Type 'wind all'.\n"
+  expect answer(edit session, "bloom rest d")
+    == "Drummers Yard is too far from your flowers. Try a nearer street, or the wind."
+  expect moves_in(answer(edit session, "try 3 3 3")) == Moves {
+    yours: "wind 9",
+    creepers: "bloom 1 in A, 1 in D, 1 in G, 1 in H, 2 in I; wind 6; bury 6 in E",
+  }
+
+  expect sown_by(edit session, "3 3 3")
+    == Moves { yours: "wind 9", creepers: "bloom 1 in A, 1 in G, 2 in I; wind 5; bury 9 in E" }
 }
