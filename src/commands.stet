@@ -1,6 +1,7 @@
 // Reads what the player types, and turns an order for the season into a plan.
 import ./ash { Year }
 import ./plan { Plan }
+import ./refusal { Refusal }
 import ./sides { Side }
 import ./sowing { add_blooms, add_hoard }
 import ./streets { Street }
@@ -32,21 +33,6 @@ pub type Command =
   | help
   | quit
 
-pub table Mistake | advice: Str {
-  unknown_word    | "I didn't follow that."
-  unknown_street  | "Name a street by its letter, from A to I."
-  bad_amount      | "Say how many seeds, as a whole number or as 'rest'."
-  too_many        | "That's far more seed than you have."
-  three_amounts   | "Give three numbers: how many bloom, ride the wind and are buried."
-  aimed_wind      | "The wind goes where it likes, so it takes no street."
-  two_rests       | "Only one share can be the rest."
-  overspent       | "That uses more seed than you have, so there's no rest."
-  buries_nothing  | "That names a street to bury in, but buries nothing. To choose where seed blooms, type an order such as 'bloom rest e'."
-  too_soon        | "Nothing is sown yet. Look at this year's map and forecast first."
-  nothing_tried   | "Try an order first."
-  no_last_year    | "There's no last year to repeat."
-}
-
 // A street goes by its letter or the first word of its name.
 fn parse_street(word: Str) -> Street? {
   Street.all.first_where(street => word == street.letter.lower_ascii() or word == street.name)
@@ -58,41 +44,46 @@ fn is_amount(word: Str) -> Bool {
   word is "rest" | "all" or word.bytes.all(byte => byte.is_digit())
 }
 
-fn parse_amount(word: Str) -> Amount {
-  if not is_amount(word) { fail Mistake.bad_amount }
+fn parse_amount(word: Str, side: Side) -> Amount {
+  if not is_amount(word) { fail Refusal.bad_amount }
   if word is "rest" | "all" { return :rest }
 
-  number = word.to_int() else fail Mistake.too_many
-  :seeds(u16.of(number) else fail Mistake.too_many)
+  number = word.to_int() else fail Refusal.too_many(side)
+  :seeds(u16.of(number) else fail Refusal.too_many(side))
 }
 
 // Reads "4 3 3", or "4 3 3 e" to say where the seed is buried.
-fn parse_short_order(words: [Text]) -> List<Share> {
+fn parse_short_order(words: [Text], side: Side) -> List<Share> {
   street: Street? = match words {
     [_, _, _] => none
-    [_, _, _, name] if not is_amount(name) => parse_street(name) else fail Mistake.unknown_street
-    else => fail Mistake.three_amounts
+    [_, _, _, name] if not is_amount(name) => parse_street(name) else fail Refusal.unknown_street
+    else => fail Refusal.three_amounts
   }
 
   [
-    Share { way: :bloom, amount: parse_amount(words[0]) },
-    Share { way: :wind, amount: parse_amount(words[1]) },
-    Share { way: :bury, amount: parse_amount(words[2]), street, needs_seed: street is not none },
+    Share { way: :bloom, amount: parse_amount(words[0], side) },
+    Share { way: :wind, amount: parse_amount(words[1], side) },
+    Share {
+      way: :bury,
+      amount: parse_amount(words[2], side),
+      street,
+      needs_seed: street is not none,
+    },
   ]
 }
 
 // Reads "bloom 2 a bloom 2 d wind 3 bury rest e".
-fn parse_long_order(words: [Text]) -> List<Share> {
+fn parse_long_order(words: [Text], side: Side) -> List<Share> {
   var shares = List<Share>(), at = 0
   while at < words.size {
-    way = parse_way(words[at]) else fail Mistake.unknown_word
-    amount = parse_amount(words.get(at + 1) else fail Mistake.bad_amount)
+    way = parse_way(words[at]) else fail Refusal.unknown_word
+    amount = parse_amount(words.get(at + 1) else fail Refusal.bad_amount, side)
     at += 2
 
     var street: Street? = none
     if words.get(at) is some(word) and parse_way(word) is none {
-      if way is :wind { fail Mistake.aimed_wind }
-      street = parse_street(word) else fail Mistake.unknown_street
+      if way is :wind { fail Refusal.aimed_wind }
+      street = parse_street(word) else fail Refusal.unknown_street
       at += 1
     }
 
@@ -102,14 +93,15 @@ fn parse_long_order(words: [Text]) -> List<Share> {
   shares
 }
 
-fn parse_shares(words: [Text]) -> List<Share> {
-  first = words.first() else fail Mistake.unknown_word
-  if is_amount(first) { parse_short_order(words) } else { parse_long_order(words) }
+// `side` is whose seed they divide, for a refusal to name.
+fn parse_shares(words: [Text], side: Side) -> List<Share> {
+  first = words.first() else fail Refusal.unknown_word
+  if is_amount(first) { parse_short_order(words, side) } else { parse_long_order(words, side) }
 }
 
 // Reads the player's own order, which unlike a guess may be "again".
 fn parse_order(words: [Text]) -> Order {
-  if words is ["again"] { :again } else { :shares(parse_shares(words)) }
+  if words is ["again"] { :again } else { :shares(parse_shares(words, :flowers)) }
 }
 
 // Reads what follows "try". Any guess is left as words, since a fault in it is only told once the
@@ -136,7 +128,7 @@ pub fn parse(line: Str) -> Command {
     ["rules"] => :rules
     ["help"] | ["?"] => :help
     ["quit"] | ["q"] | ["exit"] => :quit
-    ["look" | "layers", name] => :look(parse_street(name) else fail Mistake.unknown_street)
+    ["look" | "layers", name] => :look(parse_street(name) else fail Refusal.unknown_street)
     [name] if parse_street(name) is some(street) => :look(street)
     ["try", ..] => parse_trial(words[1..])
     else => :sow(parse_order(words))
@@ -156,7 +148,7 @@ pub fn suggested_order(seed: Size, year: Year) -> Text {
 // Reads the player's guess at the creeper's order. With none, it's the one that the prompt would
 // suggest for the creeper's seed.
 pub fn parse_guess(guess: List<Text>?, seed: Size, year: Year) -> List<Share> {
-  parse_shares(guess else words_of(suggested_order(seed, year)))
+  parse_shares(guess else words_of(suggested_order(seed, year)), :creeper)
 }
 
 fn Amount.or_rest(self, rest: Size) -> Size {
@@ -198,15 +190,15 @@ pub fn make_plan(shares: [Share], town: Town, side: Side, forecast: Forecast) ->
   }
 
   rests = shares.count(share => share.amount is :rest)
-  if rests > 1 { fail Mistake.two_rests }
+  if rests > 1 { fail Refusal.two_rests }
 
   spare = town.seed(side) - shares.sum(share => share.amount.or_rest(0))
-  if rests == 1 and spare < 0 { fail Mistake.overspent }
+  if rests == 1 and spare < 0 { fail Refusal.overspent(side) }
 
   // A wrong total is told before this.
   adds_up = rests == 1 or spare == 0
   if adds_up and shares.any(share => share.needs_seed and share.amount.or_rest(spare) == 0) {
-    fail Mistake.buries_nothing
+    fail Refusal.buries_nothing
   }
 
   var plan = Plan {}, loose_blooms = 0
@@ -229,14 +221,11 @@ pub fn make_plan(shares: [Share], town: Town, side: Side, forecast: Forecast) ->
   plan
 }
 
-// Last year's blooms and burials take more seed than this year has given.
-pub data Shortfall { needed: Size, held: Size }
-
 // The plan for "again": the same blooms and burials, with the rest of the seed on the wind.
 // Its streets may now be out of reach, which is for the game to say.
 pub fn repeat_plan(last_sown: Plan?, seed: Size) -> Plan {
-  last = last_sown else fail Mistake.no_last_year
+  last = last_sown else fail Refusal.no_last_year
   needed = last.bloom.sum() + last.bury.sum()
-  wind = Size.of(seed - needed) else fail Shortfall { needed, held: seed }
+  wind = Size.of(seed - needed) else fail Refusal.too_few_to_repeat(needed, seed)
   Plan { ..last, wind }
 }

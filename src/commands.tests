@@ -37,11 +37,11 @@ test "each mistake is named" {
   ) fails :unknown_word
   expect parse(each("look z", "1 2 3 z", "bury 3 z")) fails :unknown_street
   expect parse(each("bloom", "bloom -1", "bloom 1.5", "1 x 3")) fails :bad_amount
-  expect parse(each("wind 65536", "wind 99999999999999999999")) fails :too_many
+  expect parse(each("wind 65536", "wind 99999999999999999999")) fails :too_many(:flowers)
   expect parse(each("10", "5 5", "1 2 3 4")) fails :three_amounts
   expect parse("wind 3 a") fails :aimed_wind
   expect plan_for("rest rest 1") fails :two_rests
-  expect plan_for("11 0 rest") fails :overspent
+  expect plan_for("11 0 rest") fails :overspent(:flowers)
   expect plan_for(each("10 0 0 a", "7 3 rest d", "0 all 00 in Bell Lane")) fails :buries_nothing
 }
 

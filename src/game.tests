@@ -41,7 +41,7 @@ test "a plain hill that's given each year's report ends up as the game does" (
 
 test "a refused plan changes nothing" (number: u32) {
   var game = Game(number), untouched = Game(number)
-  expect game.play(Plan { wind: 1 }) fails :wrong_total(1, 10)
+  expect game.play(Plan { wind: 1 }) fails :wrong_total(:flowers, 1, 10)
   expect game.play(game.all_wind()) == untouched.play(untouched.all_wind())
 }
 

@@ -1,16 +1,17 @@
 // A sitting at the game: each line that the player types gets some whole lines in reply.
+import ./advice
 import ./ash { last_year }
 import ./board
-import ./commands { Mistake, Order, Shortfall }
+import ./commands { Order }
 import ./game { Game }
 import ./guide
 import ./outlook
 import ./plan { Plan, Plans }
 import ./prose { listed, paragraph }
+import ./refusal { Refusal }
 import ./sides { Side }
 import ./story
 import ./streets { Street }
-import ./town { Refusal }
 
 pub type Session {
   pub readonly game: Game,
@@ -114,20 +115,20 @@ fn Session.plan_for(self, order: Order) -> Plan {
 }
 
 fn Session.sow(edit self, order: Order) -> Text {
-  if @is_waiting { fail Mistake.too_soon }
+  if @is_waiting { fail Refusal.too_soon }
 
   @play(@plan_for(order))
 }
 
 fn Session.go(edit self) -> Text {
-  if @is_waiting { fail Mistake.too_soon }
+  if @is_waiting { fail Refusal.too_soon }
 
-  plan = @tried else fail Mistake.nothing_tried
+  plan = @tried else fail Refusal.nothing_tried
   @play(plan)
 }
 
 fn Session.odds(self) -> Text {
-  if @is_waiting { fail Mistake.too_soon }
+  if @is_waiting { fail Refusal.too_soon }
 
   outlook.odds(@game.town, @game.year(), @game.forecast)
 }
@@ -137,27 +138,13 @@ fn Session.legal_plan(self, side: Side, plan: Plan) -> Plan {
   plan
 }
 
-// A guess is refused as an order is, but in words about the creeper.
-type BadGuess { advice: Text }
-
 fn Session.guessed_plan(self, guess: List<Text>?) -> Plan {
-  seed = @game.town.seed(:creeper)
-  {
-    shares = commands.parse_guess(guess, seed, @game.year())
-    @legal_plan(:creeper, commands.make_plan(shares, @game.town, :creeper, @game.forecast))
-  } catch e {
-    advice = match e {
-      Mistake(mistake) => copy mistake.advice
-      Refusal(:out_of_reach(street)) => "{street.title} is too far from the creeper."
-      Refusal(refusal) => explain(refusal)
-    }
-
-    fail BadGuess { advice: advice.replace("you have", "the creeper has") }
-  }
+  shares = commands.parse_guess(guess, @game.town.seed(:creeper), @game.year())
+  @legal_plan(:creeper, commands.make_plan(shares, @game.town, :creeper, @game.forecast))
 }
 
 fn Session.weigh(edit self, order: Order, guess: List<Text>?) -> Text {
-  if @is_waiting { fail Mistake.too_soon }
+  if @is_waiting { fail Refusal.too_soon }
 
   flowers = @legal_plan(:flowers, @plan_for(order))
   creeper = @guessed_plan(guess)
@@ -184,21 +171,6 @@ fn Session.obey(edit self, line: Str) -> Text {
       "You leave the hill to the weather.\n"
     }
   }
-}
-
-fn explain(refusal: Refusal) -> Text {
-  match refusal {
-    :wrong_total(sown, held) => "That adds up to {sown}, but you have {held} seeds to divide."
-    :out_of_reach(street) =>
-      "{street.title} is too far from your flowers. Try a nearer street, or the wind."
-  }
-}
-
-// What follows the refusal of a line. A refused "try" leaves "go" with an order that the player may
-// have moved on from.
-fn Session.reminder(self, line: Str) -> Text {
-  plan = @tried else return ""
-  if commands.is_trial(line) { "'go' would still sow this:\n" + story.your_move(plan) } else { "" }
 }
 
 // The plan that a line asks for, if it's an order that can be read, or "go" for one that was tried.
@@ -258,16 +230,9 @@ pub fn Session.reply(edit self, line: Str) -> Text {
       and result.ends_with("'go' would still sow this:\n" + story.your_move(plan) + @prompt())
   }
 
-  @obey(line) catch e {
-    problem = match e {
-      Mistake(mistake) => copy mistake.advice
-      Refusal(refusal) => explain(refusal)
-      Shortfall(seed) =>
-        "Last year's blooms and burials take {seed.needed} seeds, but you have only {seed.held}."
-      BadGuess(guess) => guess.advice
-    }
-
-    paragraph(problem) + @reminder(line) + @prompt()
+  @obey(line) catch refusal {
+    held = if commands.is_trial(line) { @tried } else { none }
+    advice.refused(refusal, held) + @prompt()
   }
 }
 

@@ -3,6 +3,7 @@ import ./ash { Layer, Year, feet_of, is_worn_from }
 import ./hoards { Waking, has_its_plants, layers_woken, seedlings, wakings_from, with_seed }
 import ./plan { Plan, Plans, blown_to, plants_per_bloom, plants_per_wind }
 import ./plot { Perch, Plot, plants_woken, room }
+import ./refusal { Refusal }
 import ./sides { Side, Tally }
 import ./streets { Layout, Street, home, street_count }
 import ./weather { Weather }
@@ -75,8 +76,6 @@ pub fn Town.reaches(self, side: Side, street: Street) -> Bool {
   Street.all.any(near => near.distance(street) <= 1 and @grows(side, near))
 }
 
-pub type Refusal = wrong_total(sown: Size, held: Size) | out_of_reach(Street)
-
 // A side has to use all of its seed, and can only bloom or bury within its reach.
 pub spec fn Town.allows(self, side: Side, plan: Plan) -> Bool {
   plan.seeds_sown() == 9 + @streets_covered(side) and every street: Street {
@@ -89,10 +88,10 @@ pub fn Town.refusal(self, side: Side, plan: Plan) -> Refusal? {
 
   if Street.all.first_where(street => plan.sows(street) and not @reaches(side, street))
       is some(bare) {
-    return :out_of_reach(bare)
+    return :out_of_reach(side, bare)
   }
 
-  if plan.total() != @seed(side) { return :wrong_total(plan.total(), @seed(side)) }
+  if plan.total() != @seed(side) { return :wrong_total(side, plan.total(), @seed(side)) }
   none
 }
 

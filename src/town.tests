@@ -31,11 +31,12 @@ test "a plan has to use all the seed, in streets within its side's reach" {
   town = Town(:straight)
   side = each(Side.all)
   expect town.refusal(side, home_plan(town, side, 2, 3)) is none
-  expect town.refusal(side, Plan { wind: 9 }) == :wrong_total(9, 10)
+  expect town.refusal(side, Plan { wind: 9 }) == :wrong_total(side, 9, 10)
   expect Street.all.filter(street => town.reaches(:flowers, street))
     == [:almond, :drummers, :exchange, :guava]
-  expect town.refusal(side, Plan { wind: 11 }) == :wrong_total(11, 10)
-  expect town.refusal(side, home_plan(town, side.rival())) == :out_of_reach(home(side.rival()))
+  expect town.refusal(side, Plan { wind: 11 }) == :wrong_total(side, 11, 10)
+  expect town.refusal(side, home_plan(town, side.rival()))
+    == :out_of_reach(side, home(side.rival()))
 }
 
 test "a side that has only a perch left in a street can sow from it" {

@@ -2,7 +2,6 @@
 import ./game { Game }
 import ./helpers { Few, Move, YearsPlayed, answer, moves_in, sown_by }
 import ./session { Session, answer_to }
-import ./sides { Side }
 
 // What follows the refusal of a "try", while "go" holds an order.
 fn reminder(held: Str) -> Text { "\n'go' would still sow this:\nYou:     {held}" }
