@@ -1,25 +1,9 @@
-// Reads what the player types, and turns an order for the season into a plan.
+// Reads what the player types.
 import ./ash { Year }
-import ./plan { Plan }
+import ./orders { Amount, Order, Share, Way, suggested_order }
 import ./refusal { Refusal }
 import ./sides { Side }
-import ./sowing { add_blooms, add_hoard }
 import ./streets { Street }
-import ./town { Town }
-import ./weather { Forecast, era_of }
-
-pub type Way = bloom | wind | bury
-pub type Amount = seeds(u16) | rest
-
-// One part of an order, such as "bury 3 in E".
-pub data Share {
-  way: Way,
-  amount: Amount,
-  street: Street? = none,
-  needs_seed: Bool = false,  // as a short order's burial does, if it names a street
-}
-
-pub type Order = shares(List<Share>) | again
 
 pub type Command =
   | sow(Order)
@@ -138,94 +122,8 @@ pub fn parse(line: Str) -> Command {
 // True if the line is a "try", even one that can't be read.
 pub fn is_trial(line: Str) -> Bool { words_of(line) is ["try", ..] }
 
-// The order that the prompt suggests. In the last years, buried seed has no time left to grow.
-pub fn suggested_order(seed: Size, year: Year) -> Text {
-  third = seed / 3
-  buried = if era_of(year) is :late { 0 } else { third }
-  "{seed - third - buried} {third} {buried}"
-}
-
 // Reads the player's guess at the creeper's order. With none, it's the one that the prompt would
 // suggest for the creeper's seed.
 pub fn parse_guess(guess: List<Text>?, seed: Size, year: Year) -> List<Share> {
   parse_shares(guess else words_of(suggested_order(seed, year)), :creeper)
-}
-
-fn Amount.or_rest(self, rest: Size) -> Size {
-  match self {
-    :seeds(count) => count
-    :rest => rest
-  }
-}
-
-spec fn blooms_named(shares: [Share], street: Street, rest: Int) -> Int {
-  shares.sum(share => match share.amount {
-    _ if share.way != :bloom or share.street != street => 0
-    :seeds(count) => Int(count)
-    :rest => rest
-  })
-}
-
-// Seed with no street named is placed by the same rules of thumb as the creeper's.
-// The plan may still be against the rules, which is for the game to say.
-pub fn make_plan(shares: [Share], town: Town, side: Side, forecast: Forecast) -> Plan {
-  // No seed is lost or made up on the way.
-  claim if succeeds {
-    result.seeds_sown()
-      == if shares.any(share => share.amount is :rest) {
-        town.seed(side)
-      } else {
-        shares.sum(share => share.amount.or_rest(0))
-      }
-  }
-
-  // Where a hurricane is certain, there bloom just the seeds that the order named that street for.
-  spec rest = town.seed(side) - shares.sum(share => share.amount.or_rest(0))
-  claim if succeeds {
-    every street: Street {
-      if forecast.dooms(town.layout, street) {
-        result.bloom[Int(street)] == blooms_named(shares, street, rest)
-      }
-    }
-  }
-
-  rests = shares.count(share => share.amount is :rest)
-  if rests > 1 { fail Refusal.two_rests }
-
-  spare = town.seed(side) - shares.sum(share => share.amount.or_rest(0))
-  if rests == 1 and spare < 0 { fail Refusal.overspent(side) }
-
-  // A wrong total is told before this.
-  adds_up = rests == 1 or spare == 0
-  if adds_up and shares.any(share => share.needs_seed and share.amount.or_rest(spare) == 0) {
-    fail Refusal.buries_nothing
-  }
-
-  var plan = Plan {}, loose_blooms = 0
-  for at, share in shares {
-    invariant plan.seeds_sown() + loose_blooms
-      == shares[..at].sum(each => each.amount.or_rest(0))
-        + max(spare, 0) * shares[..at].count(each => each.amount is :rest)
-
-    seeds = share.amount.or_rest(max(spare, 0))
-    match (share.way, share.street) {
-      (:wind, _) => plan.wind += seeds
-      (:bloom, some(street)) => plan.bloom[Int(street)] += seeds
-      (:bloom, none) => loose_blooms += seeds
-      (:bury, some(street)) => plan.bury[Int(street)] += seeds
-      (:bury, none) => add_hoard(edit plan, seeds, town, side, forecast)
-    }
-  }
-
-  add_blooms(edit plan, loose_blooms, town, side, forecast)
-  plan
-}
-
-// The plan for "again": the same blooms and burials, with the rest of the seed on the wind.
-// Its streets may now be out of reach, which is for the game to say.
-pub fn repeat_plan(last_sown: Plan?, seed: Size) -> Plan {
-  last = last_sown else fail Refusal.no_last_year
-  needed = last.bloom.sum() + last.bury.sum()
-  wind = Size.of(seed - needed) else fail Refusal.too_few_to_repeat(needed, seed)
-  Plan { ..last, wind }
 }

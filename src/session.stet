@@ -2,9 +2,10 @@
 import ./advice
 import ./ash { last_year }
 import ./board
-import ./commands { Order }
+import ./commands
 import ./game { Game }
 import ./guide
+import ./orders { Order }
 import ./outlook
 import ./plan { Plan, Plans }
 import ./prose { listed, paragraph }
@@ -39,7 +40,7 @@ pub fn Session.prompt(self) -> Text {
     return "You have {seed} seeds, and no street to sow. Type 'wind all'.\n"
   }
 
-  order = commands.suggested_order(seed, @game.year())
+  order = orders.suggested_order(seed, @game.year())
   "You have {seed} seeds, and can reach {listed(reach.map(street => copy street.letter))}.\n"
     + "Bloom, wind, bury? (such as '{order}', 'try {order}', 'odds' or 'help')\n"
 }
@@ -109,8 +110,8 @@ fn Session.plan_for(self, order: Order) -> Plan {
   }
 
   match order {
-    :shares(shares) => commands.make_plan(shares, @game.town, :flowers, @game.forecast)
-    :again => commands.repeat_plan(@game.last_sown, @game.town.seed(:flowers))
+    :shares(shares) => orders.make_plan(shares, @game.town, :flowers, @game.forecast)
+    :again => orders.repeat_plan(@game.last_sown, @game.town.seed(:flowers))
   }
 }
 
@@ -140,7 +141,7 @@ fn Session.legal_plan(self, side: Side, plan: Plan) -> Plan {
 
 fn Session.guessed_plan(self, guess: List<Text>?) -> Plan {
   shares = commands.parse_guess(guess, @game.town.seed(:creeper), @game.year())
-  @legal_plan(:creeper, commands.make_plan(shares, @game.town, :creeper, @game.forecast))
+  @legal_plan(:creeper, orders.make_plan(shares, @game.town, :creeper, @game.forecast))
 }
 
 fn Session.weigh(edit self, order: Order, guess: List<Text>?) -> Text {
