@@ -1,6 +1,6 @@
 // Reads what the player types.
 import ./ash { Year }
-import ./orders { Amount, Order, Share, Way, suggested_order }
+import ./orders { Amount, Order, Share, Split, Way, suggested_order }
 import ./refusal { Refusal }
 import ./sides { Side }
 import ./streets { Street }
@@ -37,27 +37,21 @@ fn parse_amount(word: Str, side: Side) -> Amount {
 }
 
 // Reads "4 3 3", or "4 3 3 e" to say where the seed is buried.
-fn parse_short_order(words: [Text], side: Side) -> List<Share> {
+fn parse_short_order(words: [Text], side: Side) -> Split {
   street: Street? = match words {
     [_, _, _] => none
     [_, _, _, name] if not is_amount(name) => parse_street(name) else fail Refusal.unknown_street
     else => fail Refusal.three_amounts
   }
 
-  [
-    Share { way: :bloom, amount: parse_amount(words[0], side) },
-    Share { way: :wind, amount: parse_amount(words[1], side) },
-    Share {
-      way: :bury,
-      amount: parse_amount(words[2], side),
-      street,
-      needs_seed: street is not none,
-    },
-  ]
+  bloom = parse_amount(words[0], side)
+  wind = parse_amount(words[1], side)
+  bury = parse_amount(words[2], side)
+  Split.short(bloom, wind, bury, street)
 }
 
 // Reads "bloom 2 a bloom 2 d wind 3 bury rest e".
-fn parse_long_order(words: [Text], side: Side) -> List<Share> {
+fn parse_long_order(words: [Text], side: Side) -> Split {
   var shares = List<Share>(), at = 0
   while at < words.size {
     way = parse_way(words[at]) else fail Refusal.unknown_word
@@ -74,18 +68,18 @@ fn parse_long_order(words: [Text], side: Side) -> List<Share> {
     shares.push(Share { way, amount, street })
   }
 
-  shares
+  Split { shares, is_short: false }
 }
 
-// `side` is whose seed they divide, for a refusal to name.
-fn parse_shares(words: [Text], side: Side) -> List<Share> {
+// `side` is whose seed it divides, for a refusal to name.
+fn parse_split(words: [Text], side: Side) -> Split {
   first = words.first() else fail Refusal.unknown_word
   if is_amount(first) { parse_short_order(words, side) } else { parse_long_order(words, side) }
 }
 
 // Reads the player's own order, which unlike a guess may be "again".
 fn parse_order(words: [Text]) -> Order {
-  if words is ["again"] { :again } else { :shares(parse_shares(words, :flowers)) }
+  if words is ["again"] { :again } else { :split(parse_split(words, :flowers)) }
 }
 
 // Reads what follows "try". Any guess is left as words, since a fault in it is only told once the
@@ -124,6 +118,6 @@ pub fn is_trial(line: Str) -> Bool { words_of(line) is ["try", ..] }
 
 // Reads the player's guess at the creeper's order. With none, it's the one that the prompt would
 // suggest for the creeper's seed.
-pub fn parse_guess(guess: List<Text>?, seed: Size, year: Year) -> List<Share> {
-  parse_shares(guess else words_of(suggested_order(seed, year)), :creeper)
+pub fn parse_guess(guess: List<Text>?, seed: Size, year: Year) -> Split {
+  parse_split(guess else words_of(suggested_order(seed, year)), :creeper)
 }

@@ -12,14 +12,23 @@ pub type Way = bloom | wind | bury
 pub type Amount = seeds(u16) | rest
 
 // One part of an order, such as "bury 3 in E".
-pub data Share {
-  way: Way,
-  amount: Amount,
-  street: Street? = none,
-  needs_seed: Bool = false,  // as a short order's burial does, if it names a street
+pub data Share { way: Way, amount: Amount, street: Street? = none }
+
+// How an order or a guess divides a side's seed. A short one is three numbers, such as "4 3 3".
+pub data Split { shares: List<Share>, is_short: Bool }
+
+// In the short form, the street is only for burying.
+pub fn Split.short(bloom: Amount, wind: Amount, bury: Amount, street: Street? = none) -> Split {
+  shares: List<Share> = [
+    Share { way: :bloom, amount: bloom },
+    Share { way: :wind, amount: wind },
+    Share { way: :bury, amount: bury, street },
+  ]
+
+  Split { shares, is_short: true }
 }
 
-pub type Order = shares(List<Share>) | again
+pub type Order = split(Split) | again
 
 // The order that the prompt suggests. In the last years, buried seed has no time left to grow.
 pub fn suggested_order(seed: Size, year: Year) -> Text {
@@ -35,6 +44,11 @@ fn Amount.or_rest(self, rest: Size) -> Size {
   }
 }
 
+// True for a short order such as "10 0 0 a", whose player most likely meant to bloom in A.
+fn Split.wastes_its_street(self, rest: Size) -> Bool {
+  @is_short and @shares.any(share => share.street is not none and share.amount.or_rest(rest) == 0)
+}
+
 spec fn blooms_named(shares: [Share], street: Street, rest: Int) -> Int {
   shares.sum(share => match share.amount {
     _ if share.way != :bloom or share.street != street => 0
@@ -45,27 +59,28 @@ spec fn blooms_named(shares: [Share], street: Street, rest: Int) -> Int {
 
 // Seed with no street named is placed by the same rules of thumb as the creeper's.
 // The plan may still be against the rules, which is for the game to say.
-pub fn make_plan(shares: [Share], town: Town, side: Side, forecast: Forecast) -> Plan {
+pub fn make_plan(split: Split, town: Town, side: Side, forecast: Forecast) -> Plan {
   // No seed is lost or made up on the way.
   claim if succeeds {
     result.seeds_sown()
-      == if shares.any(share => share.amount is :rest) {
+      == if split.shares.any(share => share.amount is :rest) {
         town.seed(side)
       } else {
-        shares.sum(share => share.amount.or_rest(0))
+        split.shares.sum(share => share.amount.or_rest(0))
       }
   }
 
   // Where a hurricane is certain, there bloom just the seeds that the order named that street for.
-  spec rest = town.seed(side) - shares.sum(share => share.amount.or_rest(0))
+  spec rest = town.seed(side) - split.shares.sum(share => share.amount.or_rest(0))
   claim if succeeds {
     every street: Street {
       if forecast.dooms(town.layout, street) {
-        result.bloom[Int(street)] == blooms_named(shares, street, rest)
+        result.bloom[Int(street)] == blooms_named(split.shares, street, rest)
       }
     }
   }
 
+  shares = split.shares
   rests = shares.count(share => share.amount is :rest)
   if rests > 1 { fail Refusal.two_rests }
 
@@ -74,9 +89,7 @@ pub fn make_plan(shares: [Share], town: Town, side: Side, forecast: Forecast) ->
 
   // A wrong total is told before this.
   adds_up = rests == 1 or spare == 0
-  if adds_up and shares.any(share => share.needs_seed and share.amount.or_rest(spare) == 0) {
-    fail Refusal.buries_nothing
-  }
+  if adds_up and split.wastes_its_street(spare) { fail Refusal.buries_nothing }
 
   var plan = Plan {}, loose_blooms = 0
   for at, share in shares {

@@ -2,8 +2,8 @@ import ./commands { parse }
 import ./helpers { some_forecast }
 
 fn plan_for(line: Str) -> Plan {
-  :sow(:shares(shares)) = parse(line) else panic("the line is an order")
-  make_plan(shares, Town(:hourglass), :flowers, some_forecast())
+  :sow(:split(split)) = parse(line) else panic("the line is an order")
+  make_plan(split, Town(:hourglass), :flowers, some_forecast())
 }
 
 expect plan_for("4 3 3 g") == plan_for("Bloom 4, wind 3 and bury 3 in Guava Alley")

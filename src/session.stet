@@ -110,7 +110,7 @@ fn Session.plan_for(self, order: Order) -> Plan {
   }
 
   match order {
-    :shares(shares) => orders.make_plan(shares, @game.town, :flowers, @game.forecast)
+    :split(split) => orders.make_plan(split, @game.town, :flowers, @game.forecast)
     :again => orders.repeat_plan(@game.last_sown, @game.town.seed(:flowers))
   }
 }
@@ -140,8 +140,8 @@ fn Session.legal_plan(self, side: Side, plan: Plan) -> Plan {
 }
 
 fn Session.guessed_plan(self, guess: List<Text>?) -> Plan {
-  shares = commands.parse_guess(guess, @game.town.seed(:creeper), @game.year())
-  @legal_plan(:creeper, orders.make_plan(shares, @game.town, :creeper, @game.forecast))
+  split = commands.parse_guess(guess, @game.town.seed(:creeper), @game.year())
+  @legal_plan(:creeper, orders.make_plan(split, @game.town, :creeper, @game.forecast))
 }
 
 fn Session.weigh(edit self, order: Order, guess: List<Text>?) -> Text {
@@ -256,7 +256,7 @@ pub proof fn weighing_gives_nothing_away(one: Session, other: Session, line: Str
   // A "try" that's refused also shows the order that "go" holds, which the player has seen.
   spec reminds_alike = one.trial_in(line) is not none or one.tried == other.tried
   claim if commands.parse(line) returns command
-      and command is :weigh(:shares(_), _)
+      and command is :weigh(:split(_), _)
       and reminds_alike {
     answer_to(line, one) == answer_to(line, other)
   }
