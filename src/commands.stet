@@ -1,6 +1,5 @@
 // Reads what the player types.
-import ./ash { Year }
-import ./orders { Amount, Order, Share, Split, Way, suggested_order }
+import ./orders { Amount, Order, Share, Split, Way }
 import ./refusal { Refusal }
 import ./sides { Side }
 import ./streets { Street }
@@ -82,6 +81,9 @@ fn parse_order(words: [Text]) -> Order {
   if words is ["again"] { :again } else { :split(parse_split(words, :flowers)) }
 }
 
+// Reads the player's guess at the creeper's order.
+pub fn parse_guess(words: [Text]) -> Split { parse_split(words, :creeper) }
+
 // Reads what follows "try". Any guess is left as words, since a fault in it is only told once the
 // order has proved legal.
 fn parse_trial(words: [Text]) -> Command {
@@ -115,9 +117,3 @@ pub fn parse(line: Str) -> Command {
 
 // True if the line is a "try", even one that can't be read.
 pub fn is_trial(line: Str) -> Bool { words_of(line) is ["try", ..] }
-
-// Reads the player's guess at the creeper's order. With none, it's the one that the prompt would
-// suggest for the creeper's seed.
-pub fn parse_guess(guess: List<Text>?, seed: Size, year: Year) -> Split {
-  parse_split(guess else words_of(suggested_order(seed, year)), :creeper)
-}

@@ -30,12 +30,19 @@ pub fn Split.short(bloom: Amount, wind: Amount, bury: Amount, street: Street? = 
 
 pub type Order = split(Split) | again
 
-// The order that the prompt suggests. In the last years, buried seed has no time left to grow.
-pub fn suggested_order(seed: Size, year: Year) -> Text {
+// The short order that the prompt suggests, and that "try" supposes of the creeper.
+pub data Suggestion { bloom: u16, wind: u16, bury: u16 }
+
+// In the last years, buried seed has no time left to grow.
+pub fn Suggestion.new(seed: Size, year: Year) -> Suggestion {
   third = seed / 3
   buried = if era_of(year) is :late { 0 } else { third }
-  "{seed - third - buried} {third} {buried}"
+  Suggestion { bloom: u16(seed - third - buried), wind: u16(third), bury: u16(buried) }
 }
+
+pub fn Suggestion.line(self) -> Text { "{@bloom} {@wind} {@bury}" }
+
+pub fn Suggestion.split(self) -> Split { Split.short(:seeds(@bloom), :seeds(@wind), :seeds(@bury)) }
 
 fn Amount.or_rest(self, rest: Size) -> Size {
   match self {

@@ -8,12 +8,16 @@ fn plan_for(line: Str) -> Plan {
 
 expect plan_for("4 3 3 g") == plan_for("Bloom 4, wind 3 and bury 3 in Guava Alley")
 
-test suggested_order {
-  9, 1   => "3 3 3"
-  10, 1  => "4 3 3"
-  17, 9  => "7 5 5"
-  17, 10 => "12 5 0"
-  18, 12 => "12 6 0"
+test "the suggestion is the same order, whether it's printed or supposed" {
+  (seed, year, line) = each(
+    (9, 1, "3 3 3"),
+    (10, 1, "4 3 3"),
+    (17, 9, "7 5 5"),
+    (17, 10, "12 5 0"),
+    (18, 12, "12 6 0"),
+  )
+  expect Suggestion(seed, year).line() == line
+  expect parse(line) == :sow(:split(Suggestion(seed, year).split()))
 }
 
 test "named streets get just what was ordered" {

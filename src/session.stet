@@ -5,7 +5,7 @@ import ./board
 import ./commands
 import ./game { Game }
 import ./guide
-import ./orders { Order }
+import ./orders { Order, Suggestion }
 import ./outlook
 import ./plan { Plan, Plans }
 import ./prose { listed, paragraph }
@@ -40,7 +40,7 @@ pub fn Session.prompt(self) -> Text {
     return "You have {seed} seeds, and no street to sow. Type 'wind all'.\n"
   }
 
-  order = orders.suggested_order(seed, @game.year())
+  order = Suggestion(seed, @game.year()).line()
   "You have {seed} seeds, and can reach {listed(reach.map(street => copy street.letter))}.\n"
     + "Bloom, wind, bury? (such as '{order}', 'try {order}', 'odds' or 'help')\n"
 }
@@ -140,7 +140,11 @@ fn Session.legal_plan(self, side: Side, plan: Plan) -> Plan {
 }
 
 fn Session.guessed_plan(self, guess: List<Text>?) -> Plan {
-  split = commands.parse_guess(guess, @game.town.seed(:creeper), @game.year())
+  split = match guess {
+    some(words) => commands.parse_guess(words)
+    none => Suggestion(@game.town.seed(:creeper), @game.year()).split()
+  }
+
   @legal_plan(:creeper, orders.make_plan(split, @game.town, :creeper, @game.forecast))
 }
 
