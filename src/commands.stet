@@ -15,6 +15,11 @@ pub type Command =
   | rules
   | help
   | quit
+  | unreadable(Refusal)
+  | unreadable_trial(Refusal)
+
+// True for any "try", even one that can't be read.
+pub fn Command.is_trial(self) -> Bool { self is :weigh(_, _) | :unreadable_trial(_) }
 
 // A street goes by its letter or the first word of its name.
 fn parse_street(word: Str) -> Street? {
@@ -91,15 +96,8 @@ fn parse_trial(words: [Text]) -> Command {
   :weigh(parse_order(words[..at]), copy words[at + 1..])
 }
 
-// Drops the commas, and the words that only make a line read well, as in "bury 3 in Bell Lane".
-fn words_of(line: Str) -> List<Text> {
-  var text = line.lower_ascii().replace(",", " ")
-  for street in Street.all { text = text.replace(street.title.lower_ascii(), street.name) }
-  text.words().filter(word => word is not "in" | "at" | "and" | "the").map(word => copy word)
-}
-
-pub fn parse(line: Str) -> Command {
-  words = words_of(line)
+// Reads any line but a "try".
+fn parse_command(words: [Text]) -> Command {
   match words {
     ["go"] => :go
     ["odds"] => :odds
@@ -110,10 +108,24 @@ pub fn parse(line: Str) -> Command {
     ["quit"] | ["q"] | ["exit"] => :quit
     ["look" | "layers", name] => :look(parse_street(name) else fail Refusal.unknown_street)
     [name] if parse_street(name) is some(street) => :look(street)
-    ["try", ..] => parse_trial(words[1..])
     else => :sow(parse_order(words))
   }
 }
 
-// True if the line is a "try", even one that can't be read.
-pub fn is_trial(line: Str) -> Bool { words_of(line) is ["try", ..] }
+// Drops the commas, and the words that only make a line read well, as in "bury 3 in Bell Lane".
+fn words_of(line: Str) -> List<Text> {
+  var text = line.lower_ascii().replace(",", " ")
+  for street in Street.all { text = text.replace(street.title.lower_ascii(), street.name) }
+  text.words().filter(word => word is not "in" | "at" | "and" | "the").map(word => copy word)
+}
+
+pub fn parse(line: Str) -> Command {
+  claim result.is_trial() == (words_of(line) is ["try", ..])
+
+  words = words_of(line)
+  if words is ["try", ..] {
+    parse_trial(words[1..]) catch refusal { :unreadable_trial(refusal) }
+  } else {
+    parse_command(words) catch refusal { :unreadable(refusal) }
+  }
+}

@@ -2,7 +2,7 @@
 import ./advice
 import ./ash { last_year }
 import ./board
-import ./commands
+import ./commands { Command }
 import ./game { Game }
 import ./guide
 import ./orders { Order, Suggestion }
@@ -157,8 +157,8 @@ fn Session.weigh(edit self, order: Order, guess: List<Text>?) -> Text {
   outlook.supposing(@game.town, @game.year(), @game.forecast, Plans { flowers, creeper })
 }
 
-fn Session.obey(edit self, line: Str) -> Text {
-  match commands.parse(line) {
+fn Session.obey(edit self, command: Command) -> Text {
+  match command {
     :sow(order) => @sow(order)
     :weigh(order, guess) => @weigh(order, guess) + @prompt()
     :go => @go()
@@ -175,13 +175,14 @@ fn Session.obey(edit self, line: Str) -> Text {
       @has_quit = true
       "You leave the hill to the weather.\n"
     }
+    :unreadable(refusal) | :unreadable_trial(refusal) => fail refusal
   }
 }
 
 // The plan that a line asks for, if it's an order that can be read, or "go" for one that was tried.
 // This is for claims to name.
 fn Session.plan_in(self, line: Str) -> Plan? {
-  command = commands.parse(line) catch _ { return none }
+  command = commands.parse(line)
   if command is :go { return @tried }
 
   :sow(order) = command else return none
@@ -191,7 +192,7 @@ fn Session.plan_in(self, line: Str) -> Plan? {
 // The two moves that a line supposes, if it's a "try" whose order and guess are both legal.
 // This is for claims to name.
 fn Session.trial_in(self, line: Str) -> Plans? {
-  :weigh(order, guess) = commands.parse(line) catch _ { return none } else return none
+  :weigh(order, guess) = commands.parse(line) else return none
   flowers = @legal_plan(:flowers, @plan_for(order)) catch _ { return none }
   creeper = @guessed_plan(guess) catch _ { return none }
   Plans { flowers, creeper }
@@ -228,15 +229,16 @@ pub fn Session.reply(edit self, line: Str) -> Text {
   }
 
   // A "try" that's refused ends by showing that order.
-  claim if commands.is_trial(line)
+  claim if commands.parse(line).is_trial()
       and (old self).trial_in(line) is none
       and old @tried is some(plan) {
     @tried == plan
       and result.ends_with("'go' would still sow this:\n" + story.your_move(plan) + @prompt())
   }
 
-  @obey(line) catch refusal {
-    held = if commands.is_trial(line) { @tried } else { none }
+  command = commands.parse(line)
+  @obey(command) catch refusal {
+    held = if command.is_trial() { @tried } else { none }
     advice.refused(refusal, held) + @prompt()
   }
 }
