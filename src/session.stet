@@ -1,15 +1,13 @@
 // A sitting at the game: each line that the player types gets some whole lines in reply.
 import ./advice
-import ./ash { last_year }
-import ./board
 import ./commands { Command }
 import ./game { Game }
 import ./guide
 import ./orders { Order, Suggestion }
 import ./outlook
 import ./plan { Plan, Plans }
-import ./prose { listed, paragraph }
 import ./refusal { Refusal }
+import ./screen
 import ./sides { Side }
 import ./story
 import ./streets { Street }
@@ -31,37 +29,7 @@ pub fn Session.new(take game: Game, pauses: Bool = false) -> Session {
 
 pub fn Session.is_over(self) -> Bool { @has_quit or @game.is_over() }
 
-pub fn Session.prompt(self) -> Text {
-  if @is_waiting { return "Press Enter for year {@game.year()}.\n" }
-
-  seed = @game.town.seed(:flowers)
-  reach = Street.all.filter(street => @game.town.reaches(:flowers, street))
-  if reach.is_empty() {
-    return "You have {seed} seeds, and no street to sow. Type 'wind all'.\n"
-  }
-
-  order = Suggestion(seed, @game.year()).line()
-  "You have {seed} seeds, and can reach {listed(reach.map(street => copy street.letter))}.\n"
-    + "Bloom, wind, bury? (such as '{order}', 'try {order}', 'odds' or 'help')\n"
-}
-
-fn Session.titled_map(self, title: Str) -> Text {
-  score = @game.town.score()
-  "== {title} ==  Streets: flowers {score.flowers}, creeper {score.creeper}\n{board.map(@game.town)}\n"
-}
-
-fn Session.overview(self) -> Text {
-  town = @game.town
-  @titled_map("Year {@game.year()} of {last_year}")
-    + board.hoards(town)
-    + board.forecast_lines(@game.forecast, town.layout)
-    + @prompt()
-}
-
-fn Session.what_comes_next(self) -> Text {
-  if @game.is_over() { return @titled_map("The end") + story.ending(@game) }
-  if @is_waiting { @prompt() } else { @overview() }
-}
+pub fn Session.prompt(self) -> Text { screen.prompt(@game, @is_waiting) }
 
 // Tells a memory of each street that the flowers cover now, and didn't before.
 fn Session.remember(edit self, covered_before: [Street]) -> Text {
@@ -79,15 +47,8 @@ fn Session.remember(edit self, covered_before: [Street]) -> Text {
 }
 
 pub fn Session.opening(edit self) -> Text {
-  temperament = @game.temperament
   first_memory = @remember([])
-  "{guide.introduction()}\n"
-    + paragraph("This creeper is {temperament.name}. {temperament.habit}")
-    + "{first_memory}\n{@what_comes_next()}"
-}
-
-fn Session.details(self, street: Street) -> Text {
-  board.street_details(@game.town, street, @game.year(), @game.forecast)
+  screen.opening(@game, first_memory) + screen.what_comes_next(@game, @is_waiting)
 }
 
 fn Session.play(edit self, plan: Plan) -> Text {
@@ -96,8 +57,7 @@ fn Session.play(edit self, plan: Plan) -> Text {
   @tried = none
   @is_waiting = @pauses
   memories = @remember(before)
-  "\n{story.year_told(report, @game.town)}{story.losses(before, @game.town)}"
-    + "{memories}{story.whole_hill(before, @game.town)}\n{@what_comes_next()}"
+  screen.year_played(@game, report, before, memories) + screen.what_comes_next(@game, @is_waiting)
 }
 
 fn Session.plan_for(self, order: Order) -> Plan {
@@ -163,17 +123,17 @@ fn Session.obey(edit self, command: Command) -> Text {
     :weigh(order, guess) => @weigh(order, guess) + @prompt()
     :go => @go()
     :odds => @odds() + @prompt()
-    :look(street) => @details(street) + @prompt()
-    :layers => Street.all.map(street => "{@details(street)}\n").join("") + @prompt()
+    :look(street) => screen.details(@game, street) + @prompt()
+    :layers => screen.layers(@game) + @prompt()
     :map => {
       @is_waiting = false
-      @overview()
+      screen.overview(@game)
     }
     :rules => guide.rules() + @prompt()
     :help => guide.help + @prompt()
     :quit => {
       @has_quit = true
-      "You leave the hill to the weather.\n"
+      screen.farewell
     }
     :unreadable(refusal) | :unreadable_trial(refusal) => fail refusal
   }
@@ -181,7 +141,7 @@ fn Session.obey(edit self, command: Command) -> Text {
 
 // The plan that a line asks for, if it's an order that can be read, or "go" for one that was tried.
 // This is for claims to name.
-fn Session.plan_in(self, line: Str) -> Plan? {
+pub fn Session.plan_in(self, line: Str) -> Plan? {
   command = commands.parse(line)
   if command is :go { return @tried }
 

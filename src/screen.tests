@@ -1,5 +1,6 @@
 // What the screen shows as a game goes on.
 import ./helpers { Move, Moves, answer, moves_in, sown_by }
+import ./session { Session }
 
 test "the screen tells the year that was played, and shows the hill and forecast that count" (
   number: u32,
@@ -50,7 +51,7 @@ test "the prompt suggests an order to play or to try" {
 test "'layers' lists every street" {
   var session = Session(Game(1))
   _ = session.reply("4 3 3")
-  expect session.reply("layers").contains(session.details(each(Street.all)))
+  expect session.reply("layers").contains(details(session.game, each(Street.all)))
 }
 
 test "a hoard isn't promised to rain that this year's ash will keep from it" {
