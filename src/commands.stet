@@ -21,6 +21,9 @@ pub type Command =
 // True for any "try", even one that can't be read.
 pub fn Command.is_trial(self) -> Bool { self is :weigh(_, _) | :unreadable_trial(_) }
 
+// True if the command plays or weighs the year, which has to wait until its map has been shown.
+pub fn Command.needs_the_map(self) -> Bool { self is :sow(_) | :weigh(_, _) | :go | :odds }
+
 // A street goes by its letter or the first word of its name.
 fn parse_street(word: Str) -> Street? {
   Street.all.first_where(street => word == street.letter.lower_ascii() or word == street.name)

@@ -78,25 +78,6 @@ fn Session.plan_for(self, order: Order) -> Plan {
   }
 }
 
-fn Session.sow(edit self, order: Order) -> Text {
-  if @is_waiting { fail Refusal.too_soon }
-
-  @play(@plan_for(order))
-}
-
-fn Session.go(edit self) -> Text {
-  if @is_waiting { fail Refusal.too_soon }
-
-  plan = @tried else fail Refusal.nothing_tried
-  @play(plan)
-}
-
-fn Session.odds(self) -> Text {
-  if @is_waiting { fail Refusal.too_soon }
-
-  outlook.odds(@game.town, @game.year(), @game.forecast)
-}
-
 fn Session.legal_plan(self, side: Side, plan: Plan) -> Plan {
   if @game.town.refusal(side, plan) is some(refusal) { fail refusal }
   plan
@@ -112,7 +93,7 @@ fn Session.guessed_plan(self, guess: List<Text>?) -> Plan {
 }
 
 fn Session.weigh(edit self, order: Order, guess: List<Text>?) -> Text {
-  if @is_waiting { fail Refusal.too_soon }
+  proved require not @is_waiting
 
   flowers = @legal_plan(:flowers, @plan_for(order))
   creeper = @guessed_plan(guess)
@@ -121,11 +102,13 @@ fn Session.weigh(edit self, order: Order, guess: List<Text>?) -> Text {
 }
 
 fn Session.obey(edit self, command: Command) -> Text {
+  if @is_waiting and command.needs_the_map() { fail Refusal.too_soon }
+
   match command {
-    :sow(order) => @sow(order)
+    :sow(order) => @play(@plan_for(order))
     :weigh(order, guess) => @weigh(order, guess) + @prompt()
-    :go => @go()
-    :odds => @odds() + @prompt()
+    :go => @play(@tried else fail Refusal.nothing_tried)
+    :odds => outlook.odds(@game.town, @game.year(), @game.forecast) + @prompt()
     :look(street) => screen.details(@game, street) + @prompt()
     :layers => screen.layers(@game) + @prompt()
     :map => {
