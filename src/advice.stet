@@ -33,7 +33,7 @@ fn explain(refusal: Refusal) -> Text {
       "{street.title} is too far from your flowers. Try a nearer street, or the wind."
     :out_of_reach(:creeper, street) => "{street.title} is too far from the creeper."
     :too_soon => "Nothing is sown yet. Look at this year's map and forecast first."
-    :nothing_tried => "Try an order first."
+    :no_trial => "Try an order first."
   }
 }
 

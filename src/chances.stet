@@ -106,6 +106,7 @@ fn prospect_of(hoard: Waking, futures: [Future]) -> Prospect {
   Prospect { hoard, chance: chance_that(futures, future => future.wakes(hoard)) }
 }
 
+// The chances behind both "odds" and "try".
 pub fn weigh(town: Town, year: Year, forecast: Forecast, plans: Plans) -> Chances {
   proved require town.allows(:flowers, plans.flowers) and town.allows(:creeper, plans.creeper)
 

@@ -4,9 +4,10 @@ import ./refusal { Refusal }
 import ./sides { Side }
 import ./streets { Street }
 
+// `try` is a keyword in Stet, so the code calls that command a trial, here and everywhere else.
 pub type Command =
   | sow(Order)
-  | weigh(order: Order, guess: List<Text>?)
+  | trial(order: Order, guess: List<Text>?)
   | go
   | odds
   | look(Street)
@@ -19,10 +20,10 @@ pub type Command =
   | unreadable_trial(Refusal)
 
 // True for any "try", even one that can't be read.
-pub fn Command.is_trial(self) -> Bool { self is :weigh(_, _) | :unreadable_trial(_) }
+pub fn Command.is_trial(self) -> Bool { self is :trial(_, _) | :unreadable_trial(_) }
 
 // True if the command plays or weighs the year, which has to wait until its map has been shown.
-pub fn Command.needs_the_map(self) -> Bool { self is :sow(_) | :weigh(_, _) | :go | :odds }
+pub fn Command.needs_the_map(self) -> Bool { self is :sow(_) | :trial(_, _) | :go | :odds }
 
 // A street goes by its letter or the first word of its name.
 fn parse_street(word: Str) -> Street? {
@@ -95,8 +96,8 @@ pub fn parse_guess(words: [Text]) -> Split { parse_split(words, :creeper) }
 // Reads what follows "try". Any guess is left as words, since a fault in it is only told once the
 // order has proved legal.
 fn parse_trial(words: [Text]) -> Command {
-  at = words.find_where(word => word == "against") else return :weigh(parse_order(words), none)
-  :weigh(parse_order(words[..at]), copy words[at + 1..])
+  at = words.find_where(word => word == "against") else return :trial(parse_order(words), none)
+  :trial(parse_order(words[..at]), copy words[at + 1..])
 }
 
 // Reads any line but a "try".

@@ -44,7 +44,7 @@ fn for_each_side(chances: Tally) -> Text {
 }
 
 // The answer to "try".
-pub fn supposing(town: Town, year: Year, forecast: Forecast, plans: Plans) -> Text {
+pub fn trial(town: Town, year: Year, forecast: Forecast, plans: Plans) -> Text {
   proved require town.allows(:flowers, plans.flowers) and town.allows(:creeper, plans.creeper)
 
   chances = weigh(town, year, forecast, plans)

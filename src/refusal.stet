@@ -23,4 +23,4 @@ pub type Refusal =
   | out_of_reach(Side, Street)
   // It isn't the time for that command.
   | too_soon
-  | nothing_tried
+  | no_trial

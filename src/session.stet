@@ -19,12 +19,12 @@ pub type Session {
   pub readonly game: Game,
   pauses: Bool,  // wait for Enter before each new map, so that memories don't scroll away unread
   is_waiting: Bool,  // for that Enter, so this year's map and forecast haven't been shown yet
-  tried: Plan? = none,  // the last that "try" showed this year
+  trial_plan: Plan? = none,  // the last that "try" showed this year, for "go" to sow
   flowerings: List<Street> = [],  // a street for each memory that has been told
   has_quit: Bool = false,
 }
   // So "go" is never refused once it's been offered.
-  claim if @tried is some(plan) { not @is_waiting and @game.town.allows(:flowers, plan) }
+  claim if @trial_plan is some(plan) { not @is_waiting and @game.town.allows(:flowers, plan) }
 
 pub fn Session.new(take game: Game, pauses: Bool = false) -> Session {
   Session { game, pauses, is_waiting: pauses }
@@ -57,7 +57,7 @@ pub fn Session.opening(edit self) -> Text {
 fn Session.play(edit self, plan: Plan) -> Text {
   before = @game.town.streets_of(:flowers)
   report = @game.play(plan)
-  @tried = none
+  @trial_plan = none
   @is_waiting = @pauses
   memories = @remember(before)
   screen.year_played(@game, report, before, memories) + screen.what_comes_next(@game, @is_waiting)
@@ -92,13 +92,14 @@ fn Session.guessed_plan(self, guess: List<Text>?) -> Plan {
   @legal_plan(:creeper, orders.make_plan(split, @game.town, :creeper, @game.forecast))
 }
 
-fn Session.weigh(edit self, order: Order, guess: List<Text>?) -> Text {
+// The answer to "try", whose order "go" then holds.
+fn Session.trial(edit self, order: Order, guess: List<Text>?) -> Text {
   proved require not @is_waiting
 
   flowers = @legal_plan(:flowers, @plan_for(order))
   creeper = @guessed_plan(guess)
-  @tried = flowers
-  outlook.supposing(@game.town, @game.year(), @game.forecast, Plans { flowers, creeper })
+  @trial_plan = flowers
+  outlook.trial(@game.town, @game.year(), @game.forecast, Plans { flowers, creeper })
 }
 
 fn Session.obey(edit self, command: Command) -> Text {
@@ -106,8 +107,8 @@ fn Session.obey(edit self, command: Command) -> Text {
 
   match command {
     :sow(order) => @play(@plan_for(order))
-    :weigh(order, guess) => @weigh(order, guess) + @prompt()
-    :go => @play(@tried else fail Refusal.nothing_tried)
+    :trial(order, guess) => @trial(order, guess) + @prompt()
+    :go => @play(@trial_plan else fail Refusal.no_trial)
     :odds => outlook.odds(@game.town, @game.year(), @game.forecast) + @prompt()
     :look(street) => screen.details(@game, street) + @prompt()
     :layers => screen.layers(@game) + @prompt()
@@ -142,23 +143,23 @@ pub fn Session.reply(edit self, line: Str) -> Text {
 
   // What "go" would play is the order that was last shown, and it's forgotten with the year.
   claim if not old @is_waiting and (old self).trial_in(line) is some(plans) {
-    @tried == plans.flowers
-      and result == outlook.supposing(@game.town, @game.year(), @game.forecast, plans) + @prompt()
+    @trial_plan == plans.flowers
+      and result == outlook.trial(@game.town, @game.year(), @game.forecast, plans) + @prompt()
   } else {
-    @tried == if @game.years_played == old @game.years_played { old @tried } else { none }
+    @trial_plan == if @game.years_played == old @game.years_played { old @trial_plan } else { none }
   }
 
   // A "try" that's refused ends by showing that order.
   claim if commands.parse(line).is_trial()
       and (old self).trial_in(line) is none
-      and old @tried is some(plan) {
-    @tried == plan
+      and old @trial_plan is some(plan) {
+    @trial_plan == plan
       and result.ends_with("'go' would still sow this:\n" + story.your_move(plan) + @prompt())
   }
 
   command = commands.parse(line)
   @obey(command) catch refusal {
-    held = if command.is_trial() { @tried } else { none }
+    held = if command.is_trial() { @trial_plan } else { none }
     advice.refused(refusal, held) + @prompt()
   }
 }

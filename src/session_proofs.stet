@@ -6,7 +6,7 @@ part of session
 // The plan that a line asks for, if it's an order that can be read, or "go" for one that was tried.
 pub fn Session.plan_in(self, line: Str) -> Plan? {
   command = commands.parse(line)
-  if command is :go { return @tried }
+  if command is :go { return @trial_plan }
 
   :sow(order) = command else return none
   @plan_for(order) catch _ { none }
@@ -14,7 +14,7 @@ pub fn Session.plan_in(self, line: Str) -> Plan? {
 
 // The two moves that a line supposes, if it's a "try" whose order and guess are both legal.
 fn Session.trial_in(self, line: Str) -> Plans? {
-  :weigh(order, guess) = commands.parse(line) else return none
+  :trial(order, guess) = commands.parse(line) else return none
   flowers = @legal_plan(:flowers, @plan_for(order)) catch _ { return none }
   creeper = @guessed_plan(guess) catch _ { return none }
   Plans { flowers, creeper }
@@ -44,16 +44,16 @@ pub proof fn weighing_gives_nothing_away(one: Session, other: Session, line: Str
   }
 
   // A "try" that's refused also shows the order that "go" holds, which the player has seen.
-  spec reminds_alike = one.trial_in(line) is not none or one.tried == other.tried
+  spec reminds_alike = one.trial_in(line) is not none or one.trial_plan == other.trial_plan
   claim if commands.parse(line) returns command
-      and command is :weigh(:split(_), _)
+      and command is :trial(:split(_), _)
       and reminds_alike {
     answer_to(line, one) == answer_to(line, other)
   }
 
   // "try again" also goes by last year's "You:" line, which the player has seen.
   claim if commands.parse(line) returns command
-      and command is :weigh(:again, _)
+      and command is :trial(:again, _)
       and reminds_alike
       and one.game.last_sown == other.game.last_sown {
     answer_to(line, one) == answer_to(line, other)
