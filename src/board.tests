@@ -1,7 +1,7 @@
 import random
 import ./creeper { Temperament, choose_plan }
 import ./game { Game }
-import ./helpers { some_forecast }
+import ./helpers { pass_legal_year, some_forecast }
 import ./plan { Plan, Plans }
 import ./weather { Weather }
 
@@ -14,7 +14,7 @@ fn town_after_three_years() -> Town {
     creeper.bury[Int(Street.exchange)] = 4
     creeper.bloom[Int(Street.fiddlers)] = town.seed(:creeper) - creeper.total()
     weather = Weather { ashfall: :steady, wind: :middle, rain: :dry, ghaut: :left }
-    _ = town.pass_year(year, Plans { flowers, creeper }, weather)
+    _ = pass_legal_year(edit town, year, Plans { flowers, creeper }, weather)
   }
 
   town
@@ -64,7 +64,7 @@ test "no hoard is left off a long list" {
     flowers.bury[Int(Street.exchange)] = year
     flowers.bloom[Int(Street.drummers)] = town.seed(:flowers) - year
     weather = Weather { ashfall: :steady, wind: :upper, rain: :dry, ghaut: :left }
-    _ = town.pass_year(year, Plans { flowers, creeper }, weather)
+    _ = pass_legal_year(edit town, year, Plans { flowers, creeper }, weather)
   }
 
   expect hoards(town) == """

@@ -1,9 +1,12 @@
 // What the tests of several modules share.
 import random
+import ./ash { Year }
+import ./plan { Plans }
 import ./session { Session, answer_to }
+import ./sides { Side }
 import ./streets { Street }
-import ./town { Town }
-import ./weather { Forecast }
+import ./town { Events, Town }
+import ./weather { Forecast, Weather }
 
 pub type YearsPlayed = Int where 0 <= it <= 11
 
@@ -22,6 +25,13 @@ pub fn Move.line(self, town: Town) -> Text {
 pub fn some_forecast() -> Forecast {
   var rng = random.new(3)
   Forecast.first(edit rng)
+}
+
+// The game is proved to give `Town.pass_year` only legal plans. A test's own plans are checked
+// here.
+pub fn pass_legal_year(edit town: Town, year: Year, plans: Plans, weather: Weather) -> Events {
+  for side in Side.all { expect town.refusal(side, plans.of(side)) is none }
+  town.pass_year(year, plans, weather)
 }
 
 // What's said to a line that takes no time. The prompt has to follow, with the year as it was.

@@ -1,7 +1,7 @@
 import sim
 import ./creeper { Temperament, choose_plan }
 import ./game { Game }
-import ./helpers { YearsPlayed, moves_in, some_forecast }
+import ./helpers { YearsPlayed, moves_in, pass_legal_year, some_forecast }
 import ./plan { Plans }
 import ./session { Session }
 import ./streets { Ghaut, Layout }
@@ -29,7 +29,8 @@ test "a hoard goes where the ghauts meet" {
 test "a side that has been washed off the hill can still ride the wind" {
   var town = Town(:straight), doomed = Plan {}
   doomed.bloom[Int(Street.drummers)] = 10
-  _ = town.pass_year(
+  _ = pass_legal_year(
+    edit town,
     1,
     Plans { flowers: doomed, creeper: Plan { wind: 10 } },
     Weather { ashfall: :light, wind: :upper, rain: :hurricane, ghaut: :left },

@@ -1,4 +1,5 @@
 import ./creeper { Temperament }
+import ./helpers { pass_legal_year }
 import ./model { Hill }
 import ./plan { Plans }
 import ./session { Session }
@@ -16,7 +17,7 @@ test "a year's story has both moves, the weather, and all that woke or climbed" 
     plans = Plans { flowers, creeper: rival }
     rain = if year == 10 { Rain.hurricane } else { Rain.dry }
     weather = Weather { ashfall: :light, wind: :lower, rain, ghaut: :left }
-    events = town.pass_year(year, plans, weather)
+    events = pass_legal_year(edit town, year, plans, weather)
     told = year_told(Report { year, plans, weather, events }, town)
   }
 
@@ -43,7 +44,7 @@ test "the creeper's climbs are told too" {
     rival.bloom[Int(Street.fiddlers)] = town.seed(:creeper)
     plans = Plans { flowers: Plan { wind: town.seed(:flowers) }, creeper: rival }
     weather = Weather { ashfall: :heavy, wind: :lower, rain: :dry, ghaut: :left }
-    events = town.pass_year(year, plans, weather)
+    events = pass_legal_year(edit town, year, plans, weather)
     told = year_told(Report { year, plans, weather, events }, town)
   }
 

@@ -294,7 +294,7 @@ fn Town.settle(edit self, arrivals: [Tally; street_count]) -> List<Climb> {
 }
 
 pub fn Town.pass_year(edit self, year: Year, plans: Plans, weather: Weather) -> Events {
-  require Side.all.all(side => @refusal(side, plans.of(side)) is none)
+  // Every caller proves this, so no year pays to test it. Tests check it in `pass_legal_year`.
   proved require @allows(:flowers, plans.flowers) and @allows(:creeper, plans.creeper)
   claim @has_weathered_since(old self, year, plans, weather)
   claim @has_woken(result.wakings, old self, year, plans, weather)

@@ -1,3 +1,4 @@
+import ./helpers { pass_legal_year }
 import ./model { Hill }
 import ./streets { Ghaut }
 import ./weather { Rain }
@@ -22,7 +23,12 @@ fn Town.pass_at_home(
     creeper: home_plan(self, :creeper),
   }
 
-  @pass_year(year, plans, Weather { ashfall: :light, wind: :upper, rain, ghaut: :left })
+  pass_legal_year(edit self, year, plans, Weather {
+    ashfall: :light,
+    wind: :upper,
+    rain,
+    ghaut: :left,
+  })
 }
 
 fn Town.flowers(self) -> List<Size> { @plots.map(plot => plot.plants.flowers) }
@@ -151,8 +157,9 @@ test "if the sides trade moves in a mirror, they trade fortunes" (
   var town = Town(layout), mirror = Town(layout)
   for index, season in seasons {
     plans = season.plans(town)
-    _ = town.pass_year(index + 1, plans, season.weather)
-    _ = mirror.pass_year(
+    _ = pass_legal_year(edit town, index + 1, plans, season.weather)
+    _ = pass_legal_year(
+      edit mirror,
       index + 1,
       Plans { flowers: plans.creeper.mirrored(), creeper: plans.flowers.mirrored() },
       Weather { ..season.weather, ghaut: Ghaut.all[2 - Int(season.weather.ghaut)] },
@@ -184,7 +191,7 @@ test "each hoard is still where it was left, or woke there just once" (
       if seed.total() > 0 { buried.push((street, index + 1, seed)) }
     }
 
-    for waking in town.pass_year(index + 1, plans, season.weather).wakings {
+    for waking in pass_legal_year(edit town, index + 1, plans, season.weather).wakings {
       found.push((waking.street, waking.layer.year, waking.layer.seed))
     }
   }
@@ -207,7 +214,7 @@ test "any twelve years go as they do on a plain hill, and each climb is reported
   for index, season in seasons {
     before = town
     plans = season.plans(town)
-    events = town.pass_year(index + 1, plans, season.weather)
+    events = pass_legal_year(edit town, index + 1, plans, season.weather)
     hill.pass_year(index + 1, plans, season.weather)
     hill.expect_to_match(town)
 
@@ -247,7 +254,7 @@ test "great hoards crowd each other as they do on a plain hill" {
 
     rain = if year == last { Rain.hurricane } else { Rain.dry }
     weather = Weather { ashfall: :light, wind: :middle, rain, ghaut: :left }
-    _ = town.pass_year(year, plans, weather)
+    _ = pass_legal_year(edit town, year, plans, weather)
     hill.pass_year(year, plans, weather)
     hill.expect_to_match(town)
   }
