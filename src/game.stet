@@ -95,7 +95,7 @@ pub fn Game.play(edit self, flowers: Plan) -> Report {
   }
 
   // The balconies that are told of are just those that the ash buried.
-  claim if succeeds { @town.has_buried(result.events.buried_balconies, old @town) }
+  claim if succeeds { @town.has_buried(result.events.perch_changes, old @town) }
 
   // The creeper plays by the same rules, and goes only by what's on the screen.
   claim if succeeds { (old @town).allows(:creeper, result.plans.creeper) }

@@ -1,7 +1,7 @@
 // What grows on one street and lies under it, and what ash and rain do to that.
 import ./ash { Ash, Layer, Year, feet_of }
 import ./sides { Side, Tally }
-import ./streets { Row }
+import ./streets { Row, Street }
 
 // How many plants fit at street level.
 pub const room = 12
@@ -16,6 +16,9 @@ pub table Perch | plants: Size {
   balconies     | 2
   roofs         | 4
 }
+
+// What happened to one of a street's perches in a year. The side is the one that lost or took it.
+pub type PerchChange = balconies_buried(Street, Side) | climbed(Street, Side, Perch)
 
 pub data Plot {
   ash: Ash = Ash(),
@@ -115,22 +118,44 @@ pub spec fn Plot.has_settled_balconies(self, row: Row, held: Side?) -> Bool {
   if @is_ash_at_roofs(row) { @balconies is none } else { held is none or @balconies is not none }
 }
 
-// Ends the year: the side that covers the street climbs to the perch that's within reach.
-// Returns that perch if it changed hands. One that's out of reach stays with whoever has it.
-pub fn Plot.settle(edit self, row: Row) -> Perch? {
+// How many times the changes say that a side's balconies in a street were buried.
+pub spec fn burials(changes: [PerchChange], street: Street, side: Side) -> Int {
+  changes.count(change => change == :balconies_buried(street, side))
+}
+
+// Ends the year: ash that has reached the roofs buries the balconies, and the side that covers the
+// street climbs to the perch that's within reach. One that's out of reach stays with whoever has
+// it.
+pub fn Plot.settle(edit self, street: Street) -> List<PerchChange> {
   claim @ash.layers == old @ash.layers
-  claim @has_settled_balconies(row, old @balconies)
-
-  @plants = thinned(@plants)
-  perch = try perch_in_reach(row, @ash.depth())
-  if perch is :roofs { @balconies = none }  // The ash has risen over them.
-
-  holder = try @holder()
-  if @holder_of(perch) == holder { return none }
-  match perch {
-    :balconies => @balconies = holder
-    :roofs => @roofs = holder
+  claim @has_settled_balconies(street.row, old @balconies)
+  claim every at: Street {
+    every side: Side {
+      burials(result, at, side)
+        == if at == street and @is_ash_at_roofs(street.row) and old @balconies == side {
+          1
+        } else {
+          0
+        }
+    }
   }
 
-  perch
+  @plants = thinned(@plants)
+  var changes = List<PerchChange>()
+  perch = perch_in_reach(street.row, @ash.depth()) else return changes
+  if perch is :roofs and @balconies is some(side) {
+    @balconies = none
+    changes.push(:balconies_buried(street, side))
+  }
+
+  if @holder() is some(side) and @holder_of(perch) != side {
+    match perch {
+      :balconies => @balconies = side
+      :roofs => @roofs = side
+    }
+
+    changes.push(:climbed(street, side, perch))
+  }
+
+  changes
 }

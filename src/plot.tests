@@ -25,29 +25,31 @@ test "ash and floods take a share of the street's plants, and spare the perches"
 
 test "rising ash brings the balconies within reach, and then the roofs" {
   var plot = plot_under(5, Tally { flowers: 12 })
-  expect plot.settle(:middle) is none
+  expect plot.settle(:exchange).is_empty()
   plot.take_ash(fall(1))
-  expect plot.settle(:middle) == :balconies
-  expect plot.settle(:middle) is none and plot.balconies == :flowers
+  expect plot.settle(:exchange) == [:climbed(:exchange, :flowers, :balconies)]
+  expect plot.settle(:exchange).is_empty() and plot.balconies == :flowers
 
   plot.take_ash(fall(7))
   plot.grow(Tally { flowers: 1 })
-  expect plot.settle(:middle) == :roofs
+  expect plot.settle(:exchange)
+    == [:balconies_buried(:exchange, :flowers), :climbed(:exchange, :flowers, :roofs)]
   expect plot.balconies is none and plot.cover() == Tally { flowers: 5 }
 }
 
 test "a perch changes hands only while it's within reach" {
   var plot = plot_under(6, Tally { flowers: 1 })
-  _ = plot.settle(:middle)
+  _ = plot.settle(:exchange)
   _ = plot.take_rain(1, 0)
   plot.grow(Tally { creeper: 9 })
-  expect plot.settle(:middle) is none and plot.balconies == :flowers
+  expect plot.settle(:exchange).is_empty() and plot.balconies == :flowers
 
   plot.take_ash(fall(1))
-  expect plot.settle(:middle) == :balconies and plot.balconies == :creeper
+  expect plot.settle(:exchange) == [:climbed(:exchange, :creeper, :balconies)]
+  expect plot.balconies == :creeper
 }
 
 test "nobody climbs from a street that's tied" {
   var plot = plot_under(20, Tally { flowers: 3, creeper: 3 })
-  expect plot.settle(:upper) is none and plot.roofs is none
+  expect plot.settle(:bell).is_empty() and plot.roofs is none
 }

@@ -59,6 +59,6 @@ pub fn opening(game: Game, first_memory: Str) -> Text {
 
 // `game` is as the year left it, and `before` is the streets that the flowers covered as it began.
 pub fn year_played(game: Game, report: Report, before: [Street], memories: Str) -> Text {
-  "\n{story.year_told(report, game.town)}{story.losses(before, game.town)}"
+  "\n{story.year_told(report, game.town.layout)}{story.losses(before, game.town)}"
     + "{memories}{story.whole_hill(before, game.town)}\n"
 }

@@ -23,7 +23,7 @@ test "the screen tells the year that was played, and shows the hill and forecast
     plan = session.plan_in(line) else panic("the line is an order")
     report = twin.play(plan)
     screen = session.reply(line)
-    expect screen.starts_with("\n{story.year_told(report, twin.town)}")
+    expect screen.starts_with("\n{story.year_told(report, twin.town.layout)}")
   }
 
   expect screen.ends_with("{board.map(twin.town)}\n{story.ending(twin)}")

@@ -72,7 +72,8 @@ fn waking_lines(report: Report, street: Street, side: Side) -> Text {
 }
 
 fn balcony_lines(report: Report, side: Side) -> Text {
-  streets = Street.all.filter(street => report.events.buried_balconies[Int(street)] == side)
+  streets =
+    Street.all.filter(street => report.events.perch_changes.has(:balconies_buried(street, side)))
   if streets.is_empty() { return "" }
 
   whose = if side is :flowers { "your" } else { "the creeper's" }
@@ -80,30 +81,29 @@ fn balcony_lines(report: Report, side: Side) -> Text {
   paragraph("The ash buries {whose} balconies in {places}.", "{side.mark} ")
 }
 
-fn climb_lines(report: Report, town: Town, side: Side) -> Text {
-  climbs =
-    report.events.climbs.filter(climb => town.plot(climb.street).holder_of(climb.perch) == side)
-  if climbs.is_empty() { return "" }
-
+fn climb_lines(report: Report, side: Side) -> Text {
   places = Perch.all.filter_map(perch => {
-    streets = climbs.filter(climb => climb.perch == perch).map(climb => copy climb.street.title)
+    streets = Street.all
+      .filter(street => report.events.perch_changes.has(:climbed(street, side, perch)))
+      .map(street => copy street.title)
     if streets.is_empty() { none } else { "the {perch.name} of {listed(streets)}" }
   })
+
+  if places.is_empty() { return "" }
 
   who = if side is :flowers { "You climb" } else { "The creeper climbs" }
   paragraph("{who} to {places.join(", and to ")}.", "{side.mark} ")
 }
 
-// `town` is as the year left it.
-pub fn year_told(report: Report, town: Town) -> Text {
+pub fn year_told(report: Report, layout: Layout) -> Text {
   var text = moves(report.plans)
-  text += "\n" + weather_lines(report.weather, town.layout)
+  text += "\n" + weather_lines(report.weather, layout)
   for side in Side.all {
     for street in Street.all { text += waking_lines(report, street, side) }
   }
 
   for side in Side.all { text += balcony_lines(report, side) }
-  for side in Side.all { text += climb_lines(report, town, side) }
+  for side in Side.all { text += climb_lines(report, side) }
   text
 }
 

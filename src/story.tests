@@ -18,7 +18,7 @@ test "a year's story has both moves, the weather, and all that woke or climbed" 
     rain = if year == 10 { Rain.hurricane } else { Rain.dry }
     weather = Weather { ashfall: :light, wind: :lower, rain, ghaut: :left }
     events = pass_legal_year(edit town, year, plans, weather)
-    told = year_told(Report { year, plans, weather, events }, town)
+    told = year_told(Report { year, plans, weather, events }, town.layout)
   }
 
   expect told == """
@@ -45,7 +45,7 @@ test "the creeper's climbs are told too" {
     plans = Plans { flowers: Plan { wind: town.seed(:flowers) }, creeper: rival }
     weather = Weather { ashfall: :heavy, wind: :lower, rain: :dry, ghaut: :left }
     events = pass_legal_year(edit town, year, plans, weather)
-    told = year_told(Report { year, plans, weather, events }, town)
+    told = year_told(Report { year, plans, weather, events }, town.layout)
   }
 
   expect told.ends_with("# The creeper climbs to the balconies of Fiddlers Row.\n")
@@ -164,7 +164,7 @@ test "the story tells of just the balconies that a plain hill buries that year" 
       if streets.is_empty() { none } else { "{lead} balconies in {titles}." }
     })
 
-    told = year_told(report, game.town).replace("\n  ", " ")
+    told = year_told(report, game.town.layout).replace("\n  ", " ")
     expect told.lines().filter(line => line.contains("buries")).join("\n") == wanted.join("\n")
 
     kinds = ["the rain finds", "buries", "climb"]

@@ -2,7 +2,7 @@
 import ./ash { Layer, Year, feet_of, is_worn_from }
 import ./hoards { Waking, has_its_plants, layers_woken, seedlings, wakings_from, with_seed }
 import ./plan { Plan, Plans, blown_to, plants_per_bloom, plants_per_wind }
-import ./plot { Perch, Plot, plants_woken, room }
+import ./plot { PerchChange, Plot, burials, plants_woken, room }
 import ./refusal { Refusal }
 import ./sides { Side, Tally }
 import ./streets { Layout, Street, home, street_count }
@@ -95,13 +95,7 @@ pub fn Town.refusal(self, side: Side, plan: Plan) -> Refusal? {
   none
 }
 
-pub data Climb { street: Street, perch: Perch }
-
-pub data Events {
-  wakings: List<Waking>,
-  buried_balconies: List<Side?>,  // for each street, whose they were
-  climbs: List<Climb>,
-}
+pub data Events { wakings: List<Waking>, perch_changes: List<PerchChange> }
 
 fn fresh_layer(street: Street, year: Year, plans: Plans, weather: Weather) -> Layer {
   seed = Tally {
@@ -186,14 +180,16 @@ pub spec fn Town.has_weathered_since(
   }
 }
 
-// True if `buried` names last year's holder of the balconies in just the streets where the ash now
-// reaches the roofs. Those balconies are gone, and no others are.
-pub spec fn Town.has_buried(self, buried: [Side?], before: Town) -> Bool {
-  buried.size == 9 and every street: Street {
+// True if `changes` tells once of last year's balconies, with their holder, in just the streets
+// where the ash now reaches the roofs. Those balconies are gone, and no others are.
+pub spec fn Town.has_buried(self, changes: [PerchChange], before: Town) -> Bool {
+  every street: Street {
     plot = @plots[Int(street)]
     held = before.plots[Int(street)].balconies
-    plot.has_settled_balconies(street.row, held)
-      and buried[Int(street)] == if plot.is_ash_at_roofs(street.row) { held } else { none }
+    plot.has_settled_balconies(street.row, held) and every side: Side {
+      burials(changes, street, side)
+        == if plot.is_ash_at_roofs(street.row) and held == side { 1 } else { 0 }
+    }
   }
 }
 
@@ -264,15 +260,13 @@ fn Town.take_weather(edit self, year: Year, plans: Plans, weather: Weather) -> L
   wakings
 }
 
-// Plants the seedlings and settles every street. Returns the perches that changed hands.
-fn Town.settle(edit self, arrivals: [Tally; street_count]) -> List<Climb> {
+// Plants the seedlings and settles every street. Returns what happened to the perches.
+fn Town.settle(edit self, arrivals: [Tally; street_count]) -> List<PerchChange> {
   claim @layout == old @layout
   claim every at, plot in @plots { plot.ash.layers == (old @plots)[at].ash.layers }
-  claim every street: Street {
-    @plots[Int(street)].has_settled_balconies(street.row, (old @plots)[Int(street)].balconies)
-  }
+  claim @has_buried(result, old self)
 
-  var climbs = List<Climb>()
+  var changes = List<PerchChange>()
   for at, street in Street.all {
     invariant every other: Street {
       plot = @plots[Int(other)]
@@ -284,13 +278,19 @@ fn Town.settle(edit self, arrivals: [Tally; street_count]) -> List<Climb> {
       }
     }
 
-    @plots[Int(street)].grow(arrivals[Int(street)])
-    if @plots[Int(street)].settle(street.row) is some(perch) {
-      climbs.push(Climb { street, perch })
+    invariant every other: Street {
+      every side: Side {
+        is_buried = Int(other) < at and @plots[Int(other)].is_ash_at_roofs(other.row)
+        burials(changes, other, side)
+          == if is_buried and (old @plots)[Int(other)].balconies == side { 1 } else { 0 }
+      }
     }
+
+    @plots[Int(street)].grow(arrivals[Int(street)])
+    changes += @plots[Int(street)].settle(street)
   }
 
-  climbs
+  changes
 }
 
 pub fn Town.pass_year(edit self, year: Year, plans: Plans, weather: Weather) -> Events {
@@ -299,14 +299,9 @@ pub fn Town.pass_year(edit self, year: Year, plans: Plans, weather: Weather) -> 
   claim @has_weathered_since(old self, year, plans, weather)
   claim @has_woken(result.wakings, old self, year, plans, weather)
   claim every waking in result.wakings { has_its_plants(waking, year) }
-  claim @has_buried(result.buried_balconies, old self)
+  claim @has_buried(result.perch_changes, old self)
 
-  held = @plots.map(plot => plot.balconies)
   wakings = @take_weather(year, plans, weather)
-  climbs = @settle(seedlings(wakings))
-
-  // A rival can take balconies over, but only the ash leaves them with nobody.
-  buried_balconies =
-    Street.all.map(street => if @plot(street).balconies is none { held[Int(street)] } else { none })
-  Events { wakings, buried_balconies, climbs }
+  perch_changes = @settle(seedlings(wakings))
+  Events { wakings, perch_changes }
 }

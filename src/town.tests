@@ -1,5 +1,6 @@
 import ./helpers { pass_legal_year }
 import ./model { Hill }
+import ./plot { Perch }
 import ./streets { Ghaut }
 import ./weather { Rain }
 
@@ -88,11 +89,12 @@ test "a hoard of twelve doesn't spill, even from a street that's full" {
 
 test "each side climbs when the ash is high enough" {
   var town = Town(:straight)
-  for year in 1..=5 { expect town.pass_at_home(year, :dry).climbs.is_empty() }
-  expect town.pass_at_home(6, :dry).climbs == [
-    Climb { street: :drummers, perch: :balconies },
-    Climb { street: :fiddlers, perch: :balconies },
-  ]
+  for year in 1..=5 {
+    expect town.pass_at_home(year, :dry).perch_changes.is_empty()
+  }
+
+  expect town.pass_at_home(6, :dry).perch_changes
+    == [:climbed(:drummers, :flowers, :balconies), :climbed(:fiddlers, :creeper, :balconies)]
 }
 
 test "one storm opens a hoard that's nine years old, and turns the whole hill yellow" {
@@ -205,7 +207,7 @@ test "each hoard is still where it was left, or woke there just once" (
   expect found.sorted_by(((street, year, _)) => (year, Int(street))) == buried
 }
 
-test "any twelve years go as they do on a plain hill, and each climb is reported" (
+test "any twelve years go as they do on a plain hill, and each burial and climb is reported" (
   layout: Layout,
   seasons: [Season; 12],
 ) {
@@ -218,17 +220,21 @@ test "any twelve years go as they do on a plain hill, and each climb is reported
     hill.pass_year(index + 1, plans, season.weather)
     hill.expect_to_match(town)
 
-    var climbs = List<Climb>()
+    var changes = List<PerchChange>()
     for street in Street.all {
+      for side in Side.all {
+        if hill.has_just_buried(side, street) { changes.push(:balconies_buried(street, side)) }
+      }
+
       for perch in Perch.all {
-        holder = town.plot(street).holder_of(perch)
-        if holder is not none and holder != before.plot(street).holder_of(perch) {
-          climbs.push(Climb { street, perch })
+        if town.plot(street).holder_of(perch) is some(side)
+            and before.plot(street).holder_of(perch) != side {
+          changes.push(:climbed(street, side, perch))
         }
       }
     }
 
-    expect events.climbs == climbs
+    expect events.perch_changes == changes
   }
 }
 
