@@ -1,12 +1,11 @@
 // Weighs a year by playing it on a copy of the town, once for every weather. All that it's given is
 // the town, the year, the forecast and two plans, so it has nothing to give away.
 import ./ash { Layer, Year }
-import ./game { replayed }
 import ./hoards { Waking, has_its_plants, wakings_from }
 import ./plan { Plans }
 import ./sides { Side, Tally }
 import ./streets { Street }
-import ./town { Events, Town }
+import ./town { Events, Town, replayed }
 import ./weather { Chance, Forecast, Weather, every_weather }
 
 // One way that the year can end.

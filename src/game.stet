@@ -6,7 +6,7 @@ import ./hoards { has_its_plants }
 import ./plan { Plan, Plans }
 import ./sides { Side }
 import ./streets { Layout }
-import ./town { Events, Town }
+import ./town { Events, Town, replayed }
 import ./weather { Forecast, Weather, next_rolls }
 
 pub type Game {
@@ -55,15 +55,6 @@ pub fn Game.winner(self) -> Side? {
 
 // All that happened in one year.
 pub data Report { year: Year, plans: Plans, weather: Weather, events: Events }
-
-// `Town.pass_year` in a form that a claim can call.
-pub fn replayed(take town: Town, year: Year, plans: Plans, weather: Weather) -> (Town, Events) {
-  proved require town.allows(:flowers, plans.flowers) and town.allows(:creeper, plans.creeper)
-
-  var after = town
-  events = after.pass_year(year, plans, weather)
-  (after, events)
-}
 
 // Plays one year, or fails with the reason that the flowers' plan is against the rules.
 pub fn Game.play(edit self, flowers: Plan) -> Report {

@@ -17,7 +17,7 @@ fn percent(chance: Chance) -> Text {
   "{rounded}%"
 }
 
-fn waking_lines(prospects: [Prospect]) -> Text {
+fn prospect_lines(prospects: [Prospect]) -> Text {
   if prospects.is_empty() { return "No seed is buried.\n" }
 
   var text = "Chance of waking this year\n"
@@ -36,7 +36,7 @@ pub fn odds(town: Town, year: Year, forecast: Forecast) -> Text {
     creeper: Plan { wind: town.seed(:creeper) },
   }
 
-  waking_lines(weigh(town, year, forecast, plans).prospects)
+  prospect_lines(weigh(town, year, forecast, plans).prospects)
 }
 
 fn for_each_side(chances: Tally) -> Text {
@@ -56,6 +56,6 @@ pub fn trial(town: Town, year: Year, forecast: Forecast, plans: Plans) -> Text {
 
   text
     + "More streets: {for_each_side(chances.leading)}\n"
-    + waking_lines(chances.prospects)
+    + prospect_lines(chances.prospects)
     + "Nothing is sown yet. Type 'go' to sow it.\n"
 }

@@ -51,11 +51,17 @@ fn worth_blooming(town: Town, side: Side, forecast: Forecast) -> List<Street> {
 // The share of a street's plants that can expect to outlive this year's ash and rain. It has a
 // floor, so that a street that's all but sure to be flooded still has a price that can be paid.
 fn survival(town: Town, street: Street, forecast: Forecast) -> F64 {
-  feet = Ashfall.all.sum(fall => fall.feet * forecast.ashfall.percent(fall))
+  // Feet times percent chances are hundredths of a foot, and each foot smothers a percentage.
+  hundredths_of_a_foot = Ashfall.all.sum(fall => fall.feet * forecast.ashfall.percent(fall))
     + forecast.wind.percent(street.row)
-  swept = Rain.all.sum(rain => rain.swept * forecast.rain.percent(rain))
+  smothered = F64(hundredths_of_a_foot * smothered_per_foot) / (100.0 * 100.0)
+
+  // This multiplies three percentages: the plants that a rain sweeps away, the chance of that rain,
+  // and the chance that it runs here.
+  swept_per_million = Rain.all.sum(rain => rain.swept * forecast.rain.percent(rain))
     * forecast.water_percent(town.layout, street)
-  max((1.0 - F64(feet * smothered_per_foot) / 1e4) * (1.0 - F64(swept) / 1e6), 0.05)
+  swept = F64(swept_per_million) / (100.0 * 100.0 * 100.0)
+  max((1.0 - smothered) * (1.0 - swept), 0.05)
 }
 
 // About how many seeds have to bloom for the side to cover the street, if its rival spreads half

@@ -2,7 +2,7 @@
 import ./ash { Layer, Year, feet_of, is_worn_from }
 import ./hoards { Waking, has_its_plants, layers_woken, seedlings, wakings_from, with_seed }
 import ./plan { Plan, Plans, blown_to, plants_per_bloom, plants_per_wind }
-import ./plot { PerchChange, Plot, burials, plants_woken, room }
+import ./plot { PerchChange, Plot, burials }
 import ./refusal { Refusal }
 import ./sides { Side, Tally }
 import ./streets { Layout, Street, home, street_count }
@@ -304,4 +304,13 @@ pub fn Town.pass_year(edit self, year: Year, plans: Plans, weather: Weather) -> 
   wakings = @take_weather(year, plans, weather)
   perch_changes = @settle(seedlings(wakings))
   Events { wakings, perch_changes }
+}
+
+// `Town.pass_year` in a form that a claim can call.
+pub fn replayed(take town: Town, year: Year, plans: Plans, weather: Weather) -> (Town, Events) {
+  proved require town.allows(:flowers, plans.flowers) and town.allows(:creeper, plans.creeper)
+
+  var after = town
+  events = after.pass_year(year, plans, weather)
+  (after, events)
 }
