@@ -124,19 +124,14 @@ pub spec fn burials(changes: [PerchChange], street: Street, side: Side) -> Int {
 }
 
 // Ends the year: ash that has reached the roofs buries the balconies, and the side that covers the
-// street climbs to the perch that's within reach. One that's out of reach stays with whoever has
-// it.
+// street climbs to the perch that's within reach. One that's out of reach keeps its holder.
 pub fn Plot.settle(edit self, street: Street) -> List<PerchChange> {
   claim @ash.layers == old @ash.layers
   claim @has_settled_balconies(street.row, old @balconies)
-  claim every at: Street {
+  claim every place: Street {
     every side: Side {
-      burials(result, at, side)
-        == if at == street and @is_ash_at_roofs(street.row) and old @balconies == side {
-          1
-        } else {
-          0
-        }
+      is_lost = place == street and @is_ash_at_roofs(street.row) and old @balconies == side
+      burials(result, place, side) == if is_lost { 1 } else { 0 }
     }
   }
 
