@@ -46,7 +46,7 @@ pub proof fn weighing_gives_nothing_away(one: Session, other: Session, line: Str
   // A "try" that's refused also shows the order that "go" holds, which the player has seen.
   spec reminds_alike = one.trial_in(line) is not none or one.trial_plan == other.trial_plan
   claim if commands.parse(line) returns command
-      and command is :trial(:split(_), _)
+      and command is :trial(:split(_), _) | :unreadable_trial(_)
       and reminds_alike {
     answer_to(line, one) == answer_to(line, other)
   }
