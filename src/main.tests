@@ -12,6 +12,17 @@ fn transcript(input: [u8], arguments: Str = "--game 7") -> Text {
 
 fn whole_game() -> Text { "rest 2 4\n".repeat(12) }
 
+const readme: [u8] = embed "../README.md"
+
+test "the first move in README.md runs as shown" with scenarios {
+  with_game(() => {
+    blocks = readme.utf8_lossy().split_text("```text\n").map(block => copy block.cut_text("```").0)
+    [_, first_map, reply] = blocks else panic("README.md shows two screens")
+    expect transcript("4 3 3\n", "--game 7 --creeper patient")
+      .ends_with("{first_map}\n{reply}You leave the hill to the weather.\n")
+  })
+}
+
 test "a game ends after its twelfth move, and not before" with scenarios {
   with_game(() => {
     short = transcript("rest 2 4\n".repeat(11))
