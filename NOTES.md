@@ -33,7 +33,7 @@ README.md says how to play, and the game's own `rules` page (src/guide.stet) giv
 - Seed with no street named is placed as the creeper would place it: blooms where streets are cheapest to win, and a hoard where water is likeliest, even in a hurricane. If no street is within reach, it rides the wind.
 - A hurricane is certain in a street when the forecast is 100% hurricane, and every ghaut that has a chance runs through it.
 - The prompt suggests a third of the seed, rounded down, for the wind, as much to bury, and the rest to bloom. From year 10 it buries nothing, and blooms that third. With no street in reach, it suggests only `wind all`.
-- A short order that names a street is refused whether it buries nothing by 0 or by a `rest` that comes to 0, and any other fault in it is told first. A long order may bury 0 in a street.
+- A short order that names a street has to bury something, so a `rest` that comes to 0 is refused as 0 is. Any other fault in that order is told first. A long order may bury 0 in a street.
 - `again` is a whole order, and only mine: it takes no street or number, and can't be a guess. Its refusal, played or tried, says that there's no last year, or else how many seeds it would take and how many I have, or else which street is out of reach.
 
 ### Weighing a year
